@@ -1,0 +1,18 @@
+# Notes
+
+## Open questions
+- **What counts as delivery to a map position?** Here, reaching the radio that stands exactly there.
+  A packet for an empty spot fails. The other reading would deliver it to the nearest radio.
+- **May two radios share a position?** Here they can't, because a position is a radio's address.
+- **How large is the map?** The spec gives no size. Coordinates are limited to a billion either side
+  of 0, so that exact answers fit in machine integers.
+
+## Rules that must always hold
+1. A packet that isn't on a boundary walk goes to the neighbor nearest its destination, and only if
+   that neighbor is closer than the radio that holds it.
+2. A packet leaves a boundary walk only at a point strictly closer than where it got stuck.
+3. Crossing and turning decisions are exact, even for radios in a straight line or on one circle.
+4. Every packet ends in delivery or a recorded failure within its hop limit.
+5. A radio decides from its own position, its neighbors' and the packet, and from nothing else.
+6. When every radio knows its true neighbors, a packet with enough hops gets to any radio that a
+   chain of links leads to.
