@@ -1,0 +1,50 @@
+// Exact plane geometry on whole numbers, with x to the east and y to the north. Nothing here
+// divides or rounds.
+must not panic
+
+// Within this limit a squared distance fits in an Int, and a product of two fits in an i128.
+pub const max_coordinate = 1_000_000_000
+
+pub type Coordinate = Int where -max_coordinate <= it <= max_coordinate
+pub data Point { x: Coordinate, y: Coordinate }
+
+pub fn squared_distance(a: Point, b: Point) -> Int {
+  claim result == (a.x - b.x) * (a.x - b.x) + (a.y - b.y) * (a.y - b.y)
+
+  dot(a, b, b)
+}
+
+// Whether a is strictly closer to the target than b is.
+pub fn is_closer(a: Point, b: Point, target: Point) -> Bool {
+  squared_distance(a, target) < squared_distance(b, target)
+}
+
+// The dot product of the rays from origin to a and to b. It's positive if they make an acute angle.
+pub fn dot(origin: Point, a: Point, b: Point) -> Int {
+  (a.x - origin.x) * (b.x - origin.x) + (a.y - origin.y) * (b.y - origin.y)
+}
+
+// The cross product of the same rays. It's positive if b is to the left of the ray to a, negative
+// if it's to the right, and 0 if the three points are in a straight line.
+pub fn cross(origin: Point, a: Point, b: Point) -> Int {
+  (a.x - origin.x) * (b.y - origin.y) - (a.y - origin.y) * (b.x - origin.x)
+}
+
+// A ray that turns counterclockwise around `center`, starting just past the direction of `start`.
+// So that direction is the last that it meets, after a full turn.
+pub data Sweep { center: Point, start: Point }
+
+// Whether the ray meets a strictly before b.
+pub fn Sweep.meets_before(self, a: Point, b: Point) -> Bool {
+  a_is_early = @is_in_first_half(a)
+  if a_is_early != @is_in_first_half(b) { return a_is_early }
+
+  // Two directions in the same half are less than 180 degrees apart, so the side decides.
+  cross(@center, a, b) > 0
+}
+
+// Whether the ray meets the point after more than 0 degrees, and at most 180.
+fn Sweep.is_in_first_half(self, point: Point) -> Bool {
+  side = cross(@center, @start, point)
+  side > 0 or (side == 0 and dot(@center, @start, point) < 0)
+}
