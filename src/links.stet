@@ -1,0 +1,21 @@
+// Which links a radio keeps for boundary walks. It sets a link aside if another neighbor stands in
+// the circle that has the link as its diameter. What's left is known as the Gabriel graph: no two
+// of its links cross, and it joins all the radios that were joined before.
+must not panic
+
+import ./geometry { Point, dot }
+
+// A witness on the circle itself counts. Otherwise a square would keep both of its diagonals.
+pub fn blocks(witness: Point, a: Point, b: Point) -> Bool {
+  witness != a and witness != b and dot(witness, a, b) <= 0
+}
+
+// Returns the neighbors to which the radio at `here` keeps a link.
+pub fn kept(here: Point, neighbors: [Point]) -> List<Point> {
+  claim every end in result { neighbors.has(end) }
+  claim every end in neighbors {
+    result.has(end) == every witness in neighbors { not blocks(witness, here, end) }
+  }
+
+  neighbors.filter(end => not neighbors.any(witness => blocks(witness, here, end)))
+}
