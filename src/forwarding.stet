@@ -2,11 +2,20 @@
 // of the neighbors that it knows, and the packet.
 must not panic
 
-import ./geometry { Point, is_closer, squared_distance }
+import ./geometry { Point, Sweep, is_closer, squared_distance }
+import ./links
 
-pub data Packet { target: Point, hops_left: Size }
+pub data Packet { target: Point, hops_left: Size, walk: Walk? = none }
 
-pub type Failure = out_of_hops | no_neighbors | no_way_closer
+// What a packet carries while it follows a boundary.
+pub data Walk { stuck_at: Point, came_from: Point, first_link: Link }
+
+pub data Link { from: Point, to: Point }
+
+pub type Failure =
+  | out_of_hops
+  | no_neighbors
+  | no_way_closer  // The walk went all the way around its boundary.
 
 pub type Decision = deliver | forward(to: Point, Packet) | drop(Failure)
 
@@ -14,12 +23,44 @@ pub fn decide(here: Point, neighbors: [Point], packet: Packet) -> Decision {
   if here == packet.target { return :deliver }
   if packet.hops_left == 0 { return :drop(:out_of_hops) }
   nearest = nearest_to(packet.target, neighbors) else return :drop(:no_neighbors)
-  if not is_closer(nearest, here, packet.target) { return :drop(:no_way_closer) }
 
-  :forward(nearest, Packet { ..packet, hops_left: packet.hops_left - 1 })
+  spent = Packet { target: packet.target, hops_left: packet.hops_left - 1 }
+  if packet.walk is some(walk) and not is_closer(here, walk.stuck_at, packet.target) {
+    continue_walk(here, links.kept(here, neighbors), spent, walk)
+  } else if is_closer(nearest, here, packet.target) {
+    :forward(nearest, spent)
+  } else {
+    start_walk(here, links.kept(here, neighbors), spent)
+  }
 }
 
 // A tie goes to the west and then the south, so that the order of a radio's table never matters.
 fn nearest_to(target: Point, neighbors: [Point]) -> Point? {
   neighbors.min_by(neighbor => (squared_distance(neighbor, target), neighbor.x, neighbor.y))
+}
+
+// The boundary to follow is the one around the gap that lies toward the target.
+fn start_walk(here: Point, kept: [Point], packet: Packet) -> Decision {
+  to = next_link(here, kept, after: packet.target) else return :drop(:no_neighbors)
+  walk = Walk { stuck_at: here, came_from: here, first_link: Link { from: here, to } }
+  :forward(to, Packet { ..packet, walk })
+}
+
+// A boundary can pass the same radio twice, so it's a repeated link that shows a full lap.
+fn continue_walk(here: Point, kept: [Point], packet: Packet, walk: Walk) -> Decision {
+  to = next_link(here, kept, after: walk.came_from) else return :drop(:no_neighbors)
+  if walk.first_link == (Link { from: here, to }) { return :drop(:no_way_closer) }
+
+  :forward(to, Packet { ..packet, walk: Walk { ..walk, came_from: here } })
+}
+
+// The right-hand rule. Taking the next link counterclockwise keeps the gap on the packet's right.
+fn next_link(here: Point, kept: [Point], after: Point) -> Point? {
+  sweep = Sweep { center: here, start: after }
+  var first = try kept.first()
+  for end in kept {
+    if sweep.meets_before(end, first) { first = end }
+  }
+
+  first
 }

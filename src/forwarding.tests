@@ -1,4 +1,6 @@
-import ./maps { at }
+import graph
+import random
+import ./maps { at, grid, in_range, squared_gap }
 
 const packet = Packet { target: at(10, 0), hops_left: 5 }
 
@@ -20,4 +22,95 @@ test "a packet may use its last hop to arrive" {
 
 test "a radio that knows nobody drops the packet" {
   expect decide(at(0, 0), [], packet) == :drop(:no_neighbors)
+}
+
+data Trip { path: List<Point>, failure: Failure? = none }
+
+// Carries a packet to its end, where `neighbors` gives each radio's table.
+fn carry(from: Point, target: Point, neighbors: fn(Point) -> List<Point>) -> Trip {
+  var path: List<Point> = [from], here = from, held = Packet { target, hops_left: 200 }
+  loop {
+    match decide(here, neighbors(here), held) {
+      :deliver => return Trip { path }
+      :drop(failure) => return Trip { path, failure }
+      :forward(to, next) => {
+        path.push(to)
+        here = to
+        held = next
+      }
+    }
+  }
+}
+
+test "a walk goes around a gap" {
+  radios = [at(0, 0), at(0, 1), at(0, 2), at(1, 2), at(2, 2), at(2, 1), at(2, 0)]
+  expect carry(at(0, 0), at(2, 0), here => in_range(radios, here, 1)) == Trip { path: radios }
+}
+
+test "a walk in a straight line turns back at a dead end, and passes where it got stuck" {
+  radios = [at(0, 0), at(0, 1), at(0, -1), at(0, -2), at(1, -2), at(2, -2), at(2, -1), at(2, 0)]
+  expect carry(at(0, 0), at(2, 0), here => in_range(radios, here, 1))
+    == Trip { path: [at(0, 0), at(0, 1), at(0, 0)] + radios[2..] }
+}
+
+test "a point that's exactly as close doesn't end a walk" {
+  first_link = Link { from: at(5, 0), to: at(5, 1) }
+  walk = Walk { stuck_at: at(5, 0), came_from: at(5, 1), first_link }
+  neighbors = [at(5, 1), at(8, 3)]
+  expect decide(at(6, 3), neighbors, Packet { ..packet, walk }) is :forward(_, tied)
+    and tied.walk?.stuck_at == at(5, 0)
+  expect decide(at(7, 3), neighbors, Packet { ..packet, walk }) is :forward(_, closer)
+    and closer.walk is none
+}
+
+test "a walk gives up after one lap" {
+  radios = [at(0, 0), at(0, 1), at(-1, 1), at(-1, 0)]
+  expect carry(at(0, 0), at(9, 0), here => in_range(radios, here, 1))
+    == Trip { path: radios + [at(0, 0)], failure: :no_way_closer }
+}
+
+// The packet is delivered if there's a route. If there isn't, it gives up, and only after it has
+// been as near to the target as any radio that it could reach.
+fn check_trips(radios: [Point], squared_range: Int, targets: [Point]) {
+  tables = Map.of(radios, here => (here, in_range(radios, here, squared_range)))
+  for from in radios {
+    reachable = graph.reachable([from], here => tables[here]).keys()
+    for target in targets {
+      trip = carry(from, target, here => tables[here])
+      expected: Failure? = if reachable.has(target) {
+        none
+      } else if reachable.size == 1 {
+        :no_neighbors
+      } else {
+        :no_way_closer
+      }
+
+      expect trip.failure == expected
+      expect trip.path.map(point => squared_gap(point, target)).min()
+        == reachable.map(point => squared_gap(point, target)).min()
+    }
+  }
+}
+
+test "with true tables every route is found, on every map of a 4 by 3 grid" {
+  set_time_limit(120s)
+  squared_range = each(1, 2, 4, 5, 8)
+  for mask in 0..1 << 12 {
+    check_trips(grid(4, 3, mask), squared_range, grid(4, 3, 0xfff))
+  }
+}
+
+// The larger scale stretches the map to the limits of the coordinates.
+test "with true tables every route is found, on scattered maps" (seed: u32, is_huge: Bool) {
+  var rng = random.new(seed), radios = List<Point>(), targets = List<Point>()
+  scale = if is_huge { 125_000_000 } else { 1 }
+  for _ in 0..45 {
+    radios.push_unique(at(rng.between(-8, 8) * scale, rng.between(-8, 8) * scale))
+  }
+
+  for _ in 0..5 {
+    targets.push(at(rng.between(-8 * scale, 8 * scale), rng.between(-8 * scale, 8 * scale)))
+  }
+
+  check_trips(radios, rng.between(4, 20) * scale * scale, targets + radios.first_items(10))
 }
