@@ -2,13 +2,18 @@
 // of the neighbors that it knows, and the packet.
 must not panic
 
-import ./geometry { Point, Sweep, is_closer, squared_distance }
+import ./geometry { Crossing, Point, Sweep, is_closer, squared_distance }
 import ./links
 
 pub data Packet { target: Point, hops_left: Size, walk: Walk? = none }
 
 // What a packet carries while it follows a boundary.
-pub data Walk { stuck_at: Point, came_from: Point, first_link: Link }
+pub data Walk {
+  stuck_at: Point,
+  came_from: Point,
+  entered_at: Crossing,  // Where the line from stuck_at to the target enters the current gap.
+  first_link: Link,
+}
 
 pub data Link { from: Point, to: Point }
 
@@ -30,7 +35,9 @@ pub fn decide(here: Point, neighbors: [Point], packet: Packet) -> Decision {
   } else if is_closer(nearest, here, packet.target) {
     :forward(nearest, spent)
   } else {
-    start_walk(here, links.kept(here, neighbors), spent)
+    // The boundary to follow is the one around the gap that lies toward the target.
+    start = Entrance { toward: packet.target, at: geometry.start_of_line }
+    enter_gap(here, links.kept(here, neighbors), spent, stuck_at: here, entrance: start)
   }
 }
 
@@ -39,19 +46,46 @@ fn nearest_to(target: Point, neighbors: [Point]) -> Point? {
   neighbors.min_by(neighbor => (squared_distance(neighbor, target), neighbor.x, neighbor.y))
 }
 
-// The boundary to follow is the one around the gap that lies toward the target.
-fn start_walk(here: Point, kept: [Point], packet: Packet) -> Decision {
-  to = next_link(here, kept, after: packet.target) else return :drop(:no_neighbors)
-  walk = Walk { stuck_at: here, came_from: here, first_link: Link { from: here, to } }
+// A way into a gap, which lies just counterclockwise of the direction `toward`.
+data Entrance { toward: Point, at: Crossing }
+
+fn enter_gap(
+  here: Point,
+  kept: [Point],
+  packet: Packet,
+  stuck_at: Point,
+  entrance: Entrance,
+) -> Decision {
+  to = next_link(here, kept, after: entrance.toward) else return :drop(:no_neighbors)
+  first_link = Link { from: here, to }
+  walk = Walk { stuck_at, came_from: here, entered_at: entrance.at, first_link }
   :forward(to, Packet { ..packet, walk })
 }
 
-// A boundary can pass the same radio twice, so it's a repeated link that shows a full lap.
 fn continue_walk(here: Point, kept: [Point], packet: Packet, walk: Walk) -> Decision {
+  if next_gap(here, kept, packet.target, walk) is some(entrance) {
+    return enter_gap(here, kept, packet, walk.stuck_at, entrance)
+  }
+
+  // A boundary can pass the same radio twice, so it's a repeated link that shows a full lap.
   to = next_link(here, kept, after: walk.came_from) else return :drop(:no_neighbors)
   if walk.first_link == (Link { from: here, to }) { return :drop(:no_way_closer) }
 
   :forward(to, Packet { ..packet, walk: Walk { ..walk, came_from: here } })
+}
+
+// If the line to the target leaves the current gap through one of this radio's links, the walk
+// moves to the gap on the other side. A link to a closer radio doesn't count, since following it
+// ends the walk. That leaves only links that were kept because a beacon from stuck_at was lost.
+fn next_gap(here: Point, kept: [Point], target: Point, walk: Walk) -> Entrance? {
+  var farthest: Entrance? = none
+  for end in kept {
+    if is_closer(end, walk.stuck_at, target) { continue }
+    at = geometry.crossing(walk.stuck_at, target, here, end) else continue
+    if at.is_beyond(farthest?.at else walk.entered_at) { farthest = Entrance { toward: end, at } }
+  }
+
+  farthest
 }
 
 // The right-hand rule. Taking the next link counterclockwise keeps the gap on the packet's right.

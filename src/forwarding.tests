@@ -55,7 +55,13 @@ test "a walk in a straight line turns back at a dead end, and passes where it go
 
 test "a point that's exactly as close doesn't end a walk" {
   first_link = Link { from: at(5, 0), to: at(5, 1) }
-  walk = Walk { stuck_at: at(5, 0), came_from: at(5, 1), first_link }
+  walk = Walk {
+    stuck_at: at(5, 0),
+    came_from: at(5, 1),
+    entered_at: geometry.start_of_line,
+    first_link,
+  }
+
   neighbors = [at(5, 1), at(8, 3)]
   expect decide(at(6, 3), neighbors, Packet { ..packet, walk }) is :forward(_, tied)
     and tied.walk?.stuck_at == at(5, 0)
@@ -67,6 +73,22 @@ test "a walk gives up after one lap" {
   radios = [at(0, 0), at(0, 1), at(-1, 1), at(-1, 0)]
   expect carry(at(0, 0), at(9, 0), here => in_range(radios, here, 1))
     == Trip { path: radios + [at(0, 0)], failure: :no_way_closer }
+}
+
+// Nobody has heard the radio at (0, 0), so the four around it keep a fence of links that shuts it
+// in.
+const fence: List<Point> = [at(1, 7), at(1, -7), at(-9, -7), at(-9, 7)]
+
+test "a walk moves to the next gap where a link crosses the line to the target" {
+  heard = fence + [at(8, 7), at(10, 0)]
+  expect carry(at(0, 0), at(10, 0), here => {
+    if here == at(0, 0) { fence } else { in_range(heard, here, 196) }
+  }) == Trip { path: [at(0, 0), at(1, 7), at(8, 7), at(10, 0)] }
+}
+
+test "a walk doesn't move to the same gap twice" {
+  expect carry(at(0, 0), at(10, 0), here => in_range(fence, here, 196))
+    == Trip { path: [at(0, 0), at(1, 7)] + fence.reversed(), failure: :no_way_closer }
 }
 
 // The packet is delivered if there's a route. If there isn't, it gives up, and only after it has

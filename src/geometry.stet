@@ -48,3 +48,22 @@ fn Sweep.is_in_first_half(self, point: Point) -> Bool {
   side = cross(@center, @start, point)
   side > 0 or (side == 0 and dot(@center, @start, point) < 0)
 }
+
+// A place on a line from a start to a target, as the ratio of the parts behind it and ahead of it.
+pub data Crossing { behind: Int, ahead: Int }
+
+pub const start_of_line = Crossing { behind: 0, ahead: 1 }
+
+// Where the line from start to target passes through the link, from its right side to its left.
+// Touching isn't crossing, so it's none if an end of either one lies on the other.
+pub fn crossing(start: Point, target: Point, from: Point, to: Point) -> Crossing? {
+  behind = -cross(from, to, start)
+  ahead = cross(from, to, target)
+  link_straddles_line = cross(start, target, from) > 0 and cross(start, target, to) < 0
+  if link_straddles_line and behind > 0 and ahead > 0 { Crossing { behind, ahead } } else { none }
+}
+
+// Whether this is strictly nearer the target than another place on the same line.
+pub fn Crossing.is_beyond(self, other: Crossing) -> Bool {
+  i128(@behind) * other.ahead > i128(other.behind) * @ahead
+}

@@ -1,4 +1,5 @@
 import math { tau }
+import ./maps { at }
 
 const origin = Point { x: 0, y: 0 }
 
@@ -45,4 +46,24 @@ test "a sweep agrees with measured angles, for every three directions on a small
       }
     }
   }
+}
+
+test "a link crosses a line only by passing right through it" {
+  target = at(10, 0)
+  expect crossing(origin, target, at(2, 1), at(2, -1)) == Crossing { behind: 4, ahead: 16 }
+  expect crossing(origin, target, at(2, -1), at(2, 1)) is none    // The other way.
+  expect crossing(origin, target, at(2, 1), at(2, 0)) is none     // It ends on the line.
+  expect crossing(origin, target, at(0, 1), at(0, -1)) is none    // Through the start.
+  expect crossing(origin, target, at(10, 1), at(10, -1)) is none  // Through the target.
+  expect crossing(origin, target, at(11, 1), at(11, -1)) is none  // Past the target.
+  expect crossing(origin, target, at(-1, 0), at(11, 0)) is none   // Along the line.
+}
+
+test "crossings a billionth of a unit apart are put in order" {
+  far = max_coordinate
+  (start, target) = (at(-far, 0), at(far, 0))
+  first = crossing(start, target, at(0, 1), at(1, -far)) else panic("it crosses")
+  second = crossing(start, target, at(0, 1), at(2, -far)) else panic("it crosses")
+  expect second.is_beyond(first) and not first.is_beyond(second) and not first.is_beyond(first)
+  expect first.is_beyond(start_of_line)
 }
