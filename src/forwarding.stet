@@ -3,6 +3,7 @@
 must not panic
 
 import ./geometry { Crossing, Point, Sweep, is_closer, squared_distance }
+import ./laps { Lap, Link }
 import ./links
 
 pub data Packet { target: Point, hops_left: Size, walk: Walk? = none }
@@ -12,15 +13,14 @@ pub data Walk {
   stuck_at: Point,
   came_from: Point,
   entered_at: Crossing,  // Where the line from stuck_at to the target enters the current gap.
-  first_link: Link,
+  lap: Lap,
 }
-
-pub data Link { from: Point, to: Point }
 
 pub type Failure =
   | out_of_hops
   | no_neighbors
   | no_way_closer  // The walk went all the way around its boundary.
+  | circling       // The walk fell into a loop that its first link isn't on.
 
 pub type Decision = deliver | forward(to: Point, Packet) | drop(Failure)
 
@@ -57,8 +57,8 @@ fn enter_gap(
   entrance: Entrance,
 ) -> Decision {
   to = next_link(here, kept, after: entrance.toward) else return :drop(:no_neighbors)
-  first_link = Link { from: here, to }
-  walk = Walk { stuck_at, came_from: here, entered_at: entrance.at, first_link }
+  lap = Lap.new(Link { from: here, to }, packet.hops_left)
+  walk = Walk { stuck_at, came_from: here, entered_at: entrance.at, lap }
   :forward(to, Packet { ..packet, walk })
 }
 
@@ -67,11 +67,13 @@ fn continue_walk(here: Point, kept: [Point], packet: Packet, walk: Walk) -> Deci
     return enter_gap(here, kept, packet, walk.stuck_at, entrance)
   }
 
-  // A boundary can pass the same radio twice, so it's a repeated link that shows a full lap.
   to = next_link(here, kept, after: walk.came_from) else return :drop(:no_neighbors)
-  if walk.first_link == (Link { from: here, to }) { return :drop(:no_way_closer) }
+  link = Link { from: here, to }
+  if link == walk.lap.first_link { return :drop(:no_way_closer) }
+  if link == walk.lap.checkpoint { return :drop(:circling) }
 
-  :forward(to, Packet { ..packet, walk: Walk { ..walk, came_from: here } })
+  lap = walk.lap.extended(link, packet.hops_left)
+  :forward(to, Packet { ..packet, walk: Walk { ..walk, came_from: here, lap } })
 }
 
 // If the line to the target leaves the current gap through one of this radio's links, the walk

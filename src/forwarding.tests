@@ -28,7 +28,7 @@ data Trip { path: List<Point>, failure: Failure? = none }
 
 // Carries a packet to its end, where `neighbors` gives each radio's table.
 fn carry(from: Point, target: Point, neighbors: fn(Point) -> List<Point>) -> Trip {
-  var path: List<Point> = [from], here = from, held = Packet { target, hops_left: 200 }
+  var path: List<Point> = [from], here = from, held = Packet { target, hops_left: 1000 }
   loop {
     match decide(here, neighbors(here), held) {
       :deliver => return Trip { path }
@@ -54,13 +54,8 @@ test "a walk in a straight line turns back at a dead end, and passes where it go
 }
 
 test "a point that's exactly as close doesn't end a walk" {
-  first_link = Link { from: at(5, 0), to: at(5, 1) }
-  walk = Walk {
-    stuck_at: at(5, 0),
-    came_from: at(5, 1),
-    entered_at: geometry.start_of_line,
-    first_link,
-  }
+  lap = Lap.new(Link { from: at(5, 0), to: at(5, 1) }, 6)
+  walk = Walk { stuck_at: at(5, 0), came_from: at(5, 1), entered_at: geometry.start_of_line, lap }
 
   neighbors = [at(5, 1), at(8, 3)]
   expect decide(at(6, 3), neighbors, Packet { ..packet, walk }) is :forward(_, tied)
@@ -89,6 +84,23 @@ test "a walk moves to the next gap where a link crosses the line to the target" 
 test "a walk doesn't move to the same gap twice" {
   expect carry(at(0, 0), at(10, 0), here => in_range(fence, here, 196))
     == Trip { path: [at(0, 0), at(1, 7)] + fence.reversed(), failure: :no_way_closer }
+}
+
+test "a walk that can't get back to its first link stops long before the hop limit" {
+  heard = [at(-1, 0), at(-2, 0)]
+  expect carry(at(0, 0), at(10, 0), here => in_range(heard, here, 1))
+    == Trip { path: [at(0, 0), at(-1, 0), at(-2, 0), at(-1, 0)], failure: :circling }
+}
+
+test "however many neighbors are missing from the tables, a walk ends by itself" (seed: u32) {
+  var rng = random.new(seed)
+  radios = grid(5, 5, rng.below(1 << 25))
+  tables = Map.of(radios, here => (here, in_range(radios, here, 8).filter(_ => rng.chance(0.6))))
+  for from in radios {
+    for target in grid(5, 5, 0x1ff_ffff) {
+      expect carry(from, target, here => tables[here]).failure != :out_of_hops
+    }
+  }
 }
 
 // The packet is delivered if there's a route. If there isn't, it gives up, and only after it has
