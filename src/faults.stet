@@ -1,0 +1,48 @@
+// When radios are down, and which beacons are lost. A radio is known by its position.
+import ./geometry { Point }
+
+// Time is counted in ticks from 0. The limit leaves room to add any hop limit.
+pub const max_tick = 1_000_000_000_000_000_000
+pub type Tick = Int where 0 <= it <= max_tick
+
+// It includes `from` but not `until`, and without `until` it never ends.
+pub data Span { from: Tick, until: Tick? = none }
+
+fn Span.has(self, now: Int) -> Bool { @from <= now and not @has_ended(now) }
+fn Span.has_ended(self, now: Int) -> Bool { @until is some(end) and end <= now }
+
+pub type Faults {
+  outages: Map<Point, List<Span>>,
+  // By sender and listener, where none is every listener.
+  losses: Map<(Point, Point?), List<Span>>,
+}
+
+pub fn Faults.new() -> Faults { Faults { outages: Map(), losses: Map() } }
+
+pub fn Faults.crash(edit self, radio: Point, span: Span) {
+  @outages.get_or_insert(radio, []).push(span)
+}
+
+pub fn Faults.lose_beacons(edit self, sender: Point, listener: Point?, span: Span) {
+  @losses.get_or_insert((sender, listener), []).push(span)
+}
+
+pub fn Faults.is_up(self, radio: Point, now: Int) -> Bool {
+  spans = @outages.get(radio) else return true
+  not spans.any(span => span.has(now))
+}
+
+// When a radio that's up now last started.
+pub fn Faults.started_at(self, radio: Point, now: Int) -> Int {
+  spans = @outages.get(radio) else return 0
+  spans.filter(span => span.has_ended(now)).filter_map(span => span.until).max() else 0
+}
+
+pub fn Faults.is_beacon_lost(self, sender: Point, listener: Point, now: Int) -> Bool {
+  @has_loss(sender, listener, now) or @has_loss(sender, none, now)
+}
+
+fn Faults.has_loss(self, sender: Point, listener: Point?, now: Int) -> Bool {
+  spans = @losses.get((sender, listener)) else return false
+  spans.any(span => span.has(now))
+}
