@@ -1,0 +1,16 @@
+// Everything that a run is given.
+import ./faults { Faults, Tick }
+import ./geometry { Point }
+
+pub type Positive = Int where it >= 1
+
+pub data Scenario {
+  names: Map<Point, Text>,  // There's an entry for each radio.
+  range: Positive,
+  beacon_interval: Positive = 10,
+  hop_limit: Size = 255,
+  faults: Faults = Faults.new(),
+  sends: List<Send> = [],
+}
+
+pub data Send { source: Point, target: Point, at: Tick }

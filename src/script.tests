@@ -1,0 +1,65 @@
+import ./faults { Faults }
+import ./maps { at }
+
+test "every kind of line is read, in any order" {
+  parsed = parse("""
+    send A to B at 7  # A comment.
+    send B to -3 4 at 0
+
+    crash A from 5
+    crash B from 1 until 2
+    lose A from 0 until 30
+    lose B to A from 10
+    radio A 0 0
+    radio B 3 -4
+    hops 9
+    beacons every 4
+    range 5
+    """)
+
+  (a, b) = (at(0, 0), at(3, -4))
+  expect (parsed.range, parsed.beacon_interval, parsed.hop_limit) == (5, 4, 9)
+  expect parsed.names.keys() == [a, b] and parsed.names.values() == ["A", "B"]
+  expect parsed.sends
+    == [Send { source: a, target: b, at: 7 }, Send { source: b, target: at(-3, 4), at: 0 }]
+  expect parsed.faults.is_up(a, 4) and not parsed.faults.is_up(a, 5)
+  expect not parsed.faults.is_up(b, 1) and parsed.faults.is_up(b, 2)
+  expect parsed.faults.is_beacon_lost(a, b, 29) and not parsed.faults.is_beacon_lost(a, b, 30)
+  expect parsed.faults.is_beacon_lost(b, a, 10) and not parsed.faults.is_beacon_lost(b, a, 9)
+}
+
+// What's said about a line that follows a correct script.
+fn complaint(line: Str) -> Text {
+  _ = parse("range 5\nradio A 0 0\n{line}") catch mistake {
+    expect mistake.line == 3
+    return mistake.message
+  }
+
+  "none"
+}
+
+test "a mistake is explained, with its line" {
+  expect complaint("jump") == "jump isn't one of range, beacons, hops, radio, send, crash, lose"
+  expect complaint("range 6") == "range is set twice"
+  expect complaint("radio B 1") == "expected radio NAME X Y"
+  expect complaint("radio A 1 1") == "there's already a radio named A"
+  expect complaint("radio B 0 0") == "B is at the same position as A"
+  expect complaint("radio \u{1b}[2J 1 1") == "a radio's name can't have control characters"
+  expect complaint("send A to Z at 0") == "there's no radio named Z"
+  expect complaint("crash A from") == "expected crash NAME from TICK [until TICK]"
+  expect complaint("crash A from 3 until 3") == "until has to be later than from"
+  expect complaint("lose A to A from 0") == "a radio doesn't listen to its own beacons"
+}
+
+test "a number has to be whole and in range" {
+  expect complaint("radio B 1000000000 -1000000000") == "none"
+  expect complaint("radio B 1000000001 0")
+    == "a coordinate has to be a whole number from -1000000000 to 1000000000, not 1000000001"
+  expect complaint("radio B 0 1.5").ends_with("not 1.5")
+  expect complaint("send A to A at -1").starts_with("a tick has to be")
+  expect complaint("beacons every 0").starts_with("the interval has to be")
+  expect complaint("hops -1").starts_with("the hop limit has to be")
+  expect parse("range 0") fails Mistake { line: 1, .. }
+}
+
+test "the range has no default" { expect parse("radio A 0 0") fails Mistake { line: none, .. } }
