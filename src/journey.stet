@@ -1,0 +1,55 @@
+// The record of one packet's travels. The radios never see it.
+import ./forwarding { Failure, Packet }
+import ./geometry { Point }
+import ./radio { Handling }
+import ./scenario { Send }
+
+// stuck_at is set if the hop is part of a boundary walk.
+pub data Hop { to: Point, stuck_at: Point?, changes_gap: Bool }
+
+// A neighbor that didn't answer when a radio tried to pass it the packet.
+pub data Silence { sender: Point, neighbor: Point, at: Int }
+
+pub type Outcome = delivered | dropped(Failure) | holder_down
+
+pub type Journey {
+  pub readonly number: Int,  // Its place among the script's sends, from 0.
+  pub readonly send: Send,
+  pub readonly hops: List<Hop> = [],
+  pub readonly silences: List<Silence> = [],
+  pub readonly packet: Packet,
+}
+
+pub fn Journey.new(number: Int, send: Send, hop_limit: Size) -> Journey {
+  Journey { number, send, packet: Packet { target: send.target, hops_left: hop_limit } }
+}
+
+// The radio that has the packet.
+pub fn Journey.holder(self) -> Point { @hops.last()?.to else @send.source }
+
+// The tick at which the holder deals with the packet. Each hop takes one.
+pub fn Journey.now(self) -> Int { @send.at + @hops.size }
+
+// Records what the holder did, and returns the outcome if that was the end.
+pub fn Journey.record(edit self, handling: Handling) -> Outcome? {
+  for neighbor in handling.silent {
+    @silences.push(Silence { sender: @holder(), neighbor, at: @now() })
+  }
+
+  match handling.decision {
+    :deliver => :delivered
+    :drop(failure) => :dropped(failure)
+    :forward(to, next) => {
+      @hops.push(Hop { to, stuck_at: next.walk?.stuck_at, changes_gap: changes_gap(@packet, next) })
+      @packet = next
+      none
+    }
+  }
+}
+
+fn changes_gap(before: Packet, after: Packet) -> Bool {
+  before.walk is some(was)
+    and after.walk is some(walk)
+    and walk.stuck_at == was.stuck_at
+    and walk.entered_at != was.entered_at
+}
