@@ -14,3 +14,8 @@ pub data Scenario {
 }
 
 pub data Send { source: Point, target: Point, at: Tick }
+
+// The name of the radio at a position, or the coordinates if there's none.
+pub fn Scenario.name(self, position: Point) -> Text {
+  @names.get(position) else "({position.x}, {position.y})"
+}

@@ -1,4 +1,3 @@
-import ./faults { Faults }
 import ./maps { at }
 
 test "every kind of line is read, in any order" {

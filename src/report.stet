@@ -1,0 +1,79 @@
+// The text that the command prints.
+import ./geometry { Point, is_closer, squared_distance }
+import ./journey { Hop, Outcome }
+import ./scenario { Scenario }
+import ./simulation { Ending }
+
+// A paragraph for each packet, in the script's order, and then the totals.
+pub fn text(scenario: Scenario, take endings: List<Ending>) -> Text {
+  endings.sort_by(ending => ending.journey.number)
+  var out = ""
+  for ending in endings { out.add("{paragraph(scenario, ending)}\n") }
+
+  delivered = endings.count(ending => ending.outcome is :delivered)
+  out
+    + "{endings.size.with_noun("packet", "packets")}: {delivered} delivered, {endings.size - delivered} failed\n"
+}
+
+fn paragraph(scenario: Scenario, ending: Ending) -> Text {
+  journey = ending.journey
+  send = journey.send
+  var out =
+    "packet {journey.number + 1}: {scenario.name(send.source)} to {scenario.name(send.target)}"
+  out.add(", sent at tick {send.at}\n")
+  out.add("  path: {path(scenario, send.source, journey.hops)}\n")
+
+  // A packet never gets stuck twice at one radio, so hops that agree on that are one walk.
+  for hops in journey.hops.chunks_by(hop => hop.stuck_at) {
+    if hops[0].stuck_at is some(stuck_at) {
+      out.add("  detour: {detour(scenario, stuck_at, hops, send.target)}\n")
+    }
+  }
+
+  for silence in journey.silences {
+    (sender, neighbor) = (scenario.name(silence.sender), scenario.name(silence.neighbor))
+    out.add("  no answer: {sender} tried {neighbor} at tick {silence.at}\n")
+  }
+
+  time = "at tick {journey.now()} after {journey.hops.size.with_noun("hop", "hops")}"
+  if failure_reason(ending.outcome, scenario.name(journey.holder())) is some(reason) {
+    out + "  failed {time}: {reason}\n"
+  } else {
+    out + "  delivered {time}\n"
+  }
+}
+
+fn path(scenario: Scenario, start: Point, hops: [Hop]) -> Text {
+  var out = scenario.name(start)
+  for hop in hops { out.add(" {scenario.name(hop.to)}") }
+  out
+}
+
+// Distances are printed squared, because that's exact.
+fn detour(scenario: Scenario, stuck_at: Point, hops: [Hop], target: Point) -> Text {
+  var out = "stuck at {scenario.name(stuck_at)}, walked {path(scenario, stuck_at, hops)}"
+  var here = stuck_at
+  for hop in hops {
+    if hop.changes_gap { out.add(", changed boundary at {scenario.name(here)}") }
+    here = hop.to
+  }
+
+  before = squared_distance(stuck_at, target)
+  if is_closer(here, stuck_at, target) {
+    out
+      + ", closer at {scenario.name(here)} (squared distance {squared_distance(here, target)} < {before})"
+  } else {
+    out + ", never closer (squared distance {before})"
+  }
+}
+
+fn failure_reason(outcome: Outcome, holder: Str) -> Text? {
+  match outcome {
+    :delivered => none
+    :holder_down => "{holder} was down when it had the packet"
+    :dropped(:out_of_hops) => "the hop limit ran out at {holder}"
+    :dropped(:no_neighbors) => "{holder} knew of no neighbor"
+    :dropped(:no_way_closer) => "{holder} found that the whole boundary had been walked"
+    :dropped(:circling) => "{holder} found that the walk was going in circles"
+  }
+}
