@@ -38,6 +38,19 @@ pub fn Faults.started_at(self, radio: Point, now: Int) -> Int {
   spans.filter(span => span.has_ended(now)).filter_map(span => span.until).max() else 0
 }
 
+// In rising order.
+pub fn Faults.crash_and_restart_ticks(self) -> List<Int> {
+  var ticks = List<Int>()
+  for _, spans in @outages {
+    for span in spans {
+      ticks.push(span.from)
+      if span.until is some(end) { ticks.push(end) }
+    }
+  }
+
+  ticks.sorted()
+}
+
 pub fn Faults.is_beacon_lost(self, sender: Point, listener: Point, now: Int) -> Bool {
   @has_loss(sender, listener, now) or @has_loss(sender, none, now)
 }

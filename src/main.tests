@@ -49,6 +49,7 @@ test "a crash that cuts the only route" with scenarios {
         detour: stuck at A, walked A B A, never closer (squared distance 64)
         no answer: B tried C at tick 3
         failed at tick 4 after 2 hops: A found that the whole boundary had been walked
+        on the map: no chain of working radios led from A to E
 
       packet 2: C to E, sent at tick 2
         path: C
@@ -68,15 +69,18 @@ test "lost beacons, and the hop limit" with scenarios {
         path: A B C B
         detour: stuck at A, walked A B C B, never closer (squared distance 64)
         failed at tick 3 after 3 hops: the hop limit ran out at B
+        on the map: a chain of working radios led from B to E
 
       packet 2: E to A, sent at tick 0
         path: E
         failed at tick 0 after 0 hops: E knew of no neighbor
+        on the map: a chain of working radios led from E to A
 
       packet 3: A to (4, 0), sent at tick 10
         path: A B C D
         detour: stuck at A, walked A B C D, never closer (squared distance 16)
         failed at tick 13 after 3 hops: the hop limit ran out at D
+        on the map: no radio stands at (4, 0)
 
       3 packets: 0 delivered, 3 failed
       """,
@@ -106,6 +110,21 @@ test "a walk that changes boundary" with scenarios {
   )
 }
 
+test "a packet for a radio that has crashed" with scenarios {
+  expect_report(
+    "range 1\nradio A 0 0\nradio B 1 0\ncrash B from 1\nsend A to B at 1",
+    """
+      packet 1: A to B, sent at tick 1
+        path: A
+        no answer: A tried B at tick 1
+        failed at tick 1 after 0 hops: A knew of no neighbor
+        on the map: B was down
+
+      1 packet: 0 delivered, 1 failed
+      """,
+  )
+}
+
 test "a walk that circles" with scenarios {
   expect_report(
     "{horseshoe}\nlose A from 0\nlose D from 0\nsend A to E at 0",
@@ -114,6 +133,7 @@ test "a walk that circles" with scenarios {
         path: A B C B
         detour: stuck at A, walked A B C B, never closer (squared distance 64)
         failed at tick 3 after 3 hops: B found that the walk was going in circles
+        on the map: a chain of working radios led from B to E
 
       1 packet: 0 delivered, 1 failed
       """,

@@ -1,26 +1,39 @@
 // The text that the command prints.
 import ./geometry { Point, is_closer, squared_distance }
-import ./journey { Hop, Outcome }
+import ./journey { Hop, Journey, Outcome }
 import ./scenario { Scenario }
 import ./simulation { Ending }
+import ./survey { Finding, Survey }
 
 // A paragraph for each packet, in the script's order, and then the totals.
-pub fn text(scenario: Scenario, take endings: List<Ending>) -> Text {
-  endings.sort_by(ending => ending.journey.number)
-  var out = ""
-  for ending in endings { out.add("{paragraph(scenario, ending)}\n") }
+pub fn text(scenario: Scenario, endings: [Ending]) -> Text {
+  // The endings come in the order of time, which suits the survey.
+  var survey = Survey(scenario), paragraphs: List<Text> = List.filled(endings.size, "")
+  for ending in endings {
+    journey = ending.journey
+    var lines = paragraph(scenario, ending)
+    if ending.outcome is :dropped(_) {
+      finding = survey.look(journey.holder(), journey.send.target, journey.now())
+      lines.add("  on the map: {explain(scenario, finding, journey)}\n")
+    }
 
+    paragraphs[journey.number] = lines + "\n"
+  }
+
+  paragraphs.join("") + totals(endings)
+}
+
+fn totals(endings: [Ending]) -> Text {
+  packets = endings.size.with_noun("packet", "packets")
   delivered = endings.count(ending => ending.outcome is :delivered)
-  out
-    + "{endings.size.with_noun("packet", "packets")}: {delivered} delivered, {endings.size - delivered} failed\n"
+  "{packets}: {delivered} delivered, {endings.size - delivered} failed\n"
 }
 
 fn paragraph(scenario: Scenario, ending: Ending) -> Text {
   journey = ending.journey
   send = journey.send
-  var out =
-    "packet {journey.number + 1}: {scenario.name(send.source)} to {scenario.name(send.target)}"
-  out.add(", sent at tick {send.at}\n")
+  (source, target) = (scenario.name(send.source), scenario.name(send.target))
+  var out = "packet {journey.number + 1}: {source} to {target}, sent at tick {send.at}\n"
   out.add("  path: {path(scenario, send.source, journey.hops)}\n")
 
   // A packet never gets stuck twice at one radio, so hops that agree on that are one walk.
@@ -75,5 +88,15 @@ fn failure_reason(outcome: Outcome, holder: Str) -> Text? {
     :dropped(:no_neighbors) => "{holder} knew of no neighbor"
     :dropped(:no_way_closer) => "{holder} found that the whole boundary had been walked"
     :dropped(:circling) => "{holder} found that the walk was going in circles"
+  }
+}
+
+fn explain(scenario: Scenario, finding: Finding, journey: Journey) -> Text {
+  (holder, target) = (scenario.name(journey.holder()), scenario.name(journey.send.target))
+  match finding {
+    :nobody_there => "no radio stands at {target}"
+    :target_down => "{target} was down"
+    :cut_off => "no chain of working radios led from {holder} to {target}"
+    :route_exists => "a chain of working radios led from {holder} to {target}"
   }
 }
