@@ -25,6 +25,24 @@ pub type Failure =
 pub type Decision = deliver | forward(to: Point, Packet) | drop(Failure)
 
 pub fn decide(here: Point, neighbors: [Point], packet: Packet) -> Decision {
+  claim (result is :deliver) == (here == packet.target)
+  claim (result is :drop(:out_of_hops)) == (here != packet.target and packet.hops_left == 0)
+  claim if result is :forward(to, next) {
+    neighbors.has(to) and is_fair_hop(here, packet, to, next)
+  }
+
+  // A hop that isn't part of a walk goes to the neighbor nearest the target.
+  claim if result is :forward(to, next) and next.walk is none {
+    every other in neighbors { not is_closer(other, to, packet.target) }
+  }
+
+  // A packet that's free to move closer always does.
+  claim if packet.hops_left > 0 and is_free(here, packet) {
+    every other in neighbors {
+      if is_closer(other, here, packet.target) { result is :forward(_, next) and next.walk is none }
+    }
+  }
+
   if here == packet.target { return :deliver }
   if packet.hops_left == 0 { return :drop(:out_of_hops) }
   nearest = nearest_to(packet.target, neighbors) else return :drop(:no_neighbors)
@@ -39,6 +57,25 @@ pub fn decide(here: Point, neighbors: [Point], packet: Packet) -> Decision {
     start = Entrance { toward: packet.target, at: geometry.start_of_line }
     enter_gap(here, links.kept(here, neighbors), spent, stuck_at: here, entrance: start)
   }
+}
+
+// A packet is free unless it's on a walk, and no closer than where it got stuck.
+pub spec fn is_free(here: Point, packet: Packet) -> Bool {
+  if packet.walk is some(walk) { is_closer(here, walk.stuck_at, packet.target) } else { true }
+}
+
+// What every hop obeys. A free packet moves closer or gets stuck here, and any other stays on its
+// walk.
+pub spec fn is_fair_hop(here: Point, packet: Packet, to: Point, next: Packet) -> Bool {
+  next.target == packet.target
+    and next.hops_left == packet.hops_left - 1
+    and if not is_free(here, packet) {
+      next.walk?.stuck_at == packet.walk?.stuck_at
+    } else if next.walk is some(walk) {
+      walk.stuck_at == here
+    } else {
+      is_closer(to, here, packet.target)
+    }
 }
 
 // A tie goes to the west and then the south, so that the order of a radio's table never matters.
@@ -92,6 +129,9 @@ fn next_gap(here: Point, kept: [Point], target: Point, walk: Walk) -> Entrance? 
 
 // The right-hand rule. Taking the next link counterclockwise keeps the gap on the packet's right.
 fn next_link(here: Point, kept: [Point], after: Point) -> Point? {
+  claim (result is none) == kept.is_empty()
+  claim if result is some(to) { kept.has(to) }
+
   sweep = Sweep { center: here, start: after }
   var first = try kept.first()
   for end in kept {

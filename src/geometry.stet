@@ -16,6 +16,8 @@ pub fn squared_distance(a: Point, b: Point) -> Int {
 
 // Whether a is strictly closer to the target than b is.
 pub fn is_closer(a: Point, b: Point, target: Point) -> Bool {
+  claim result == (squared_distance(b, target) - squared_distance(a, target) >= 1)
+
   squared_distance(a, target) < squared_distance(b, target)
 }
 

@@ -25,8 +25,18 @@ pub fn Radio.hear(edit self, round: Round, beacons: [Point]) {
 
 // A neighbor that doesn't answer is forgotten at once, and the radio decides again without it.
 pub fn Radio.handle(edit self, packet: Packet, answers: fn(Point) -> Bool) -> Handling {
+  claim terminates
+  claim @position == old @position
+  claim if result.decision is :forward(to, next) {
+    forwarding.is_fair_hop(@position, packet, to, next)
+  }
+
+  claim (result.decision is :deliver) == (@position == packet.target)
+
   var silent = List<Point>()
   loop {
+    decreases @last_heard.size
+
     decision = forwarding.decide(@position, @neighbors(), packet)
     if decision is :forward(to, _) and not answers(to) {
       _ = @last_heard.swap_remove(to)
