@@ -131,12 +131,39 @@ fn next_gap(here: Point, kept: [Point], target: Point, walk: Walk) -> Entrance? 
 fn next_link(here: Point, kept: [Point], after: Point) -> Point? {
   claim (result is none) == kept.is_empty()
   claim if result is some(to) { kept.has(to) }
+  claim if result is some(to) and after != here and not kept.has(here) {
+    every end in kept {
+      not Sweep { center: here, start: after }.meets_before(end, to)
+    }
+  }
 
   sweep = Sweep { center: here, start: after }
   var first = try kept.first()
-  for end in kept {
-    if sweep.meets_before(end, first) { first = end }
+  for index, end in kept {
+    invariant kept.has(first)
+    invariant if after != here and not kept.has(here) {
+      every other in kept[..index] { not sweep.meets_before(other, first) }
+    }
+
+    if sweep.meets_before(end, first) {
+      prove if after != here and not kept.has(here) {
+        every other in kept[..index] { not sweep.meets_before(other, end) }
+      } by {
+        nothing_precedes(sweep, kept[..index], end, first)
+      }
+
+      first = end
+    }
   }
 
   first
+}
+
+proof fn nothing_precedes(sweep: Sweep, ends: [Point], earlier: Point, first: Point) {
+  require sweep.start != sweep.center, earlier != sweep.center, first != sweep.center
+  require sweep.meets_before(earlier, first)
+  require every end in ends { end != sweep.center and not sweep.meets_before(end, first) }
+  claim every end in ends { not sweep.meets_before(end, earlier) } by {
+    if sweep.meets_before(end, earlier) { geometry.sweep_is_transitive(sweep, end, earlier, first) }
+  }
 }

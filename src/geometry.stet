@@ -2,6 +2,8 @@
 // divides or rounds.
 must not panic
 
+part proofs/geometry
+
 // Within this limit a squared distance fits in an Int, and a product of two fits in an i128.
 pub const max_coordinate = 1_000_000_000
 
@@ -51,6 +53,13 @@ fn Sweep.is_in_first_half(self, point: Point) -> Bool {
   side > 0 or (side == 0 and dot(@center, @start, point) < 0)
 }
 
+// Whether each of two segments has its ends on opposite sides of the other.
+pub spec fn do_cross(a: Point, b: Point, c: Point, d: Point) -> Bool {
+  are_opposite(cross(a, b, c), cross(a, b, d)) and are_opposite(cross(c, d, a), cross(c, d, b))
+}
+
+pub spec fn are_opposite(p: Int, q: Int) -> Bool { p < 0 < q or q < 0 < p }
+
 // A place on a line from a start to a target, as the ratio of the parts behind it and ahead of it.
 pub data Crossing { behind: Int, ahead: Int }
 
@@ -59,8 +68,11 @@ pub const start_of_line = Crossing { behind: 0, ahead: 1 }
 // Where the line from start to target passes through the link, from its right side to its left.
 // Touching isn't crossing, so it's none if an end of either one lies on the other.
 pub fn crossing(start: Point, target: Point, from: Point, to: Point) -> Crossing? {
+  claim (result is not none) == (do_cross(start, target, from, to) and cross(from, to, start) < 0)
+
   behind = -cross(from, to, start)
   ahead = cross(from, to, target)
+  prove behind + ahead == cross(start, target, from) - cross(start, target, to)
   link_straddles_line = cross(start, target, from) > 0 and cross(start, target, to) < 0
   if link_straddles_line and behind > 0 and ahead > 0 { Crossing { behind, ahead } } else { none }
 }

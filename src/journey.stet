@@ -1,6 +1,6 @@
 // The record of one packet's travels. The radios never see it.
 import ./forwarding { Failure, Packet }
-import ./geometry { Point }
+import ./geometry { Point, is_closer }
 import ./radio { Handling }
 import ./scenario { Send }
 
@@ -15,13 +15,24 @@ pub type Outcome = delivered | dropped(Failure) | holder_down
 pub type Journey {
   pub readonly number: Int,  // Its place among the script's sends, from 0.
   pub readonly send: Send,
+  pub readonly hop_limit: Size,
   pub readonly hops: List<Hop> = [],
   pub readonly silences: List<Silence> = [],
   pub readonly packet: Packet,
 }
+  claim @hops.size + @packet.hops_left == @hop_limit
+  claim @packet.target == @send.target
+  claim @packet.walk?.stuck_at == @hops.last()?.stuck_at
+
+  // A packet leaves a walk only at a point strictly closer than where it got stuck.
+  claim every i in 1..@hops.size {
+    if @hops[i - 1].stuck_at is some(stuck_at) and @hops[i].stuck_at != stuck_at {
+      is_closer(@hops[i - 1].to, stuck_at, @send.target)
+    }
+  }
 
 pub fn Journey.new(number: Int, send: Send, hop_limit: Size) -> Journey {
-  Journey { number, send, packet: Packet { target: send.target, hops_left: hop_limit } }
+  Journey { number, send, hop_limit, packet: Packet { target: send.target, hops_left: hop_limit } }
 }
 
 // The radio that has the packet.
@@ -32,6 +43,11 @@ pub fn Journey.now(self) -> Int { @send.at + @hops.size }
 
 // Records what the holder did, and returns the outcome if that was the end.
 pub fn Journey.record(edit self, handling: Handling) -> Outcome? {
+  proved require handling.is_fair(@holder(), @packet)
+  claim @number == old @number and @send == old @send and @hop_limit == old @hop_limit
+  claim if result is none { @packet.hops_left < old @packet.hops_left }
+  claim if result is some(outcome) { (outcome is :delivered) == (@holder() == @send.target) }
+
   for neighbor in handling.silent {
     @silences.push(Silence { sender: @holder(), neighbor, at: @now() })
   }

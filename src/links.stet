@@ -3,7 +3,9 @@
 // of its links cross, and it joins all the radios that were joined before.
 must not panic
 
-import ./geometry { Point, dot }
+part proofs/links
+
+import ./geometry { Point, cross, dot, squared_distance }
 
 // A witness on the circle itself counts. Otherwise a square would keep both of its diagonals.
 pub fn blocks(witness: Point, a: Point, b: Point) -> Bool {

@@ -11,6 +11,7 @@ import ./scenario { Scenario }
 type Station { radio: Radio, started_at: Int, next_round: Round }
 
 pub type Network { scenario: read Scenario, coverage: Coverage, stations: Map<Point, Station> }
+  claim every position, station in @stations { station.radio.position == position }
 
 pub fn Network.new(scenario: Scenario) -> Network {
   Network {
@@ -23,6 +24,8 @@ pub fn Network.new(scenario: Scenario) -> Network {
 // Has the radio at `here` handle a packet, or returns none if it's down. Calls have to come in the
 // order of time.
 pub fn Network.hand_to(edit self, here: Point, packet: Packet, now: Int) -> Handling? {
+  claim if result is some(handling) { handling.is_fair(here, packet) }
+
   faults = @scenario.faults
   if not faults.is_up(here, now) { return none }
 

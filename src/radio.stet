@@ -13,6 +13,14 @@ pub type Radio { pub readonly position: Point, last_heard: Map<Point, Round> }
 // What became of a packet, and the neighbors that were tried first and didn't answer.
 pub data Handling { decision: Decision, silent: List<Point> }
 
+pub spec fn Handling.is_fair(self, here: Point, packet: Packet) -> Bool {
+  match @decision {
+    :deliver => here == packet.target
+    :forward(to, next) => forwarding.is_fair_hop(here, packet, to, next)
+    :drop(_) => here != packet.target
+  }
+}
+
 pub fn Radio.new(position: Point) -> Radio { Radio { position, last_heard: Map() } }
 
 pub fn Radio.neighbors(self) -> List<Point> { @last_heard.keys() }
@@ -27,11 +35,7 @@ pub fn Radio.hear(edit self, round: Round, beacons: [Point]) {
 pub fn Radio.handle(edit self, packet: Packet, answers: fn(Point) -> Bool) -> Handling {
   claim terminates
   claim @position == old @position
-  claim if result.decision is :forward(to, next) {
-    forwarding.is_fair_hop(@position, packet, to, next)
-  }
-
-  claim (result.decision is :deliver) == (@position == packet.target)
+  claim result.is_fair(@position, packet)
 
   var silent = List<Point>()
   loop {

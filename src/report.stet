@@ -36,7 +36,7 @@ fn paragraph(scenario: Scenario, ending: Ending) -> Text {
   var out = "packet {journey.number + 1}: {source} to {target}, sent at tick {send.at}\n"
   out.add("  path: {path(scenario, send.source, journey.hops)}\n")
 
-  // A packet never gets stuck twice at one radio, so hops that agree on that are one walk.
+  // Each walk starts closer than the one before, so hops that agree on the start are one walk.
   for hops in journey.hops.chunks_by(hop => hop.stuck_at) {
     if hops[0].stuck_at is some(stuck_at) {
       out.add("  detour: {detour(scenario, stuck_at, hops, send.target)}\n")

@@ -7,12 +7,48 @@ pub data Ending { journey: Journey, outcome: Outcome }
 
 // Returns how each packet ended, in the order that they did.
 pub fn run(scenario: Scenario) -> List<Ending> {
+  claim terminates
+
+  // Each packet has exactly one ending.
+  claim result.size == scenario.sends.size
+  claim every number in 0..scenario.sends.size {
+    result.count(ending => ending.journey.number == number) == 1
+  }
+
+  claim every ending in result {
+    is_scripted(ending.journey, scenario) and ending.journey.hops.size <= scenario.hop_limit
+  }
+
+  claim every ending in result {
+    if ending.outcome is :delivered { ending.journey.holder() == ending.journey.send.target }
+  }
+
   var network = Network(scenario), pending = Heap<Journey>(), endings = List<Ending>()
   for number, send in scenario.sends {
+    invariant pending.size == number
+    invariant every journey in pending.items() { is_scripted(journey, scenario) }
+    invariant every n: Int {
+      pending.items().count(journey => journey.number == n) == if 0 <= n < number { 1 } else { 0 }
+    }
+
     pending.push(Journey(number, send, scenario.hop_limit), is_due_before)
   }
 
   loop {
+    decreases pending.items().sum(journey => journey.packet.hops_left + 1)
+    invariant pending.size + endings.size == scenario.sends.size
+    invariant every journey in pending.items() { is_scripted(journey, scenario) }
+    invariant every ending in endings { is_scripted(ending.journey, scenario) }
+    invariant every ending in endings {
+      if ending.outcome is :delivered { ending.journey.holder() == ending.journey.send.target }
+    }
+
+    invariant every number in 0..scenario.sends.size {
+      pending.items().count(journey => journey.number == number)
+          + endings.count(ending => ending.journey.number == number)
+        == 1
+    }
+
     var journey = pending.pop(is_due_before) else return endings
     if advance(edit journey, edit network) is some(outcome) {
       endings.push(Ending { journey, outcome })
@@ -20,6 +56,10 @@ pub fn run(scenario: Scenario) -> List<Ending> {
       pending.push(journey, is_due_before)
     }
   }
+}
+
+spec fn is_scripted(journey: Journey, scenario: Scenario) -> Bool {
+  scenario.sends.get(journey.number) == journey.send and journey.hop_limit == scenario.hop_limit
 }
 
 // Packets share the radios' tables, so their order matters. Within a tick it's the script's.

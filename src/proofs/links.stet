@@ -1,0 +1,37 @@
+// Why the links that are kept never cross, and why setting the others aside is safe.
+part of links
+
+// Of two links that cross, at least one is blocked by an end of the other.
+pub proof fn crossing_links_are_blocked(a: Point, b: Point, c: Point, d: Point) {
+  require geometry.do_cross(a, b, c, d)
+  claim blocks(c, a, b) or blocks(d, a, b) or blocks(a, c, d) or blocks(b, c, d)
+
+  prove cross(a, b, d) * dot(c, a, b) - cross(a, b, c) * dot(d, a, b)
+    == cross(c, d, b) * dot(a, c, d) - cross(c, d, a) * dot(b, c, d)
+  prove cross(a, b, d) - cross(a, b, c) == cross(c, d, a) - cross(c, d, b)
+
+  if dot(c, a, b) > 0 and dot(d, a, b) > 0 and dot(a, c, d) > 0 and dot(b, c, d) > 0 {
+    difference_has_sign(cross(a, b, d), cross(a, b, c), dot(c, a, b), dot(d, a, b))
+    difference_has_sign(cross(c, d, b), cross(c, d, a), dot(a, c, d), dot(b, c, d))
+  }
+}
+
+proof fn difference_has_sign(p: Int, q: Int, m: Int, n: Int) {
+  require geometry.are_opposite(p, q), m > 0, n > 0
+  claim (p * m - q * n > 0) == (p - q > 0) and p != q
+}
+
+// A witness is nearer to both ends than they are to each other. So it's in range of both, and two
+// shorter links stand in for the one that's set aside.
+pub proof fn witness_is_nearer(witness: Point, a: Point, b: Point) {
+  require blocks(witness, a, b)
+  claim squared_distance(witness, a) < squared_distance(a, b)
+  claim squared_distance(witness, b) < squared_distance(a, b)
+}
+
+// A link never passes over a radio that's in a straight line between its ends.
+pub proof fn radio_in_line_blocks(a: Point, middle: Point, b: Point) {
+  require middle != a and middle != b
+  require min(a.x, b.x) <= middle.x <= max(a.x, b.x), min(a.y, b.y) <= middle.y <= max(a.y, b.y)
+  claim blocks(middle, a, b)
+}
