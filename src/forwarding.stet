@@ -140,11 +140,6 @@ fn next_link(here: Point, kept: [Point], after: Point) -> Point? {
   sweep = Sweep { center: here, start: after }
   var first = try kept.first()
   for index, end in kept {
-    invariant kept.has(first)
-    invariant if after != here and not kept.has(here) {
-      every other in kept[..index] { not sweep.meets_before(other, first) }
-    }
-
     if sweep.meets_before(end, first) {
       prove if after != here and not kept.has(here) {
         every other in kept[..index] { not sweep.meets_before(other, end) }

@@ -72,7 +72,6 @@ pub fn crossing(start: Point, target: Point, from: Point, to: Point) -> Crossing
 
   behind = -cross(from, to, start)
   ahead = cross(from, to, target)
-  prove behind + ahead == cross(start, target, from) - cross(start, target, to)
   link_straddles_line = cross(start, target, from) > 0 and cross(start, target, to) < 0
   if link_straddles_line and behind > 0 and ahead > 0 { Crossing { behind, ahead } } else { none }
 }

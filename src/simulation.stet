@@ -26,7 +26,6 @@ pub fn run(scenario: Scenario) -> List<Ending> {
   var network = Network(scenario), pending = Heap<Journey>(), endings = List<Ending>()
   for number, send in scenario.sends {
     invariant pending.size == number
-    invariant every journey in pending.items() { is_scripted(journey, scenario) }
     invariant every n: Int {
       pending.items().count(journey => journey.number == n) == if 0 <= n < number { 1 } else { 0 }
     }
@@ -39,9 +38,6 @@ pub fn run(scenario: Scenario) -> List<Ending> {
     invariant pending.size + endings.size == scenario.sends.size
     invariant every journey in pending.items() { is_scripted(journey, scenario) }
     invariant every ending in endings { is_scripted(ending.journey, scenario) }
-    invariant every ending in endings {
-      if ending.outcome is :delivered { ending.journey.holder() == ending.journey.send.target }
-    }
 
     invariant every number in 0..scenario.sends.size {
       pending.items().count(journey => journey.number == number)

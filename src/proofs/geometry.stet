@@ -9,11 +9,11 @@ pub proof fn sweep_is_transitive(sweep: Sweep, a: Point, b: Point, c: Point) {
 
   spec o = sweep.center
   spec s = sweep.start
+
+  // Within one half, this makes the turn from a to c a weighted sum of the other two turns.
   prove cross(o, s, b) * cross(o, a, c)
     == cross(o, s, a) * cross(o, b, c) + cross(o, s, c) * cross(o, a, b)
   along_start(sweep, a, b)
-  along_start(sweep, b, c)
-  along_start(sweep, a, c)
   if sweep.is_in_first_half(a) == sweep.is_in_first_half(c) {
     if sweep.is_in_first_half(a) {
       weighted_sum(
@@ -52,9 +52,6 @@ proof fn along_start(sweep: Sweep, a: Point, b: Point) {
 
   spec o = sweep.center
   spec s = sweep.start
-  prove dot(o, s, s) > 0
-  prove dot(o, s, s) * cross(o, a, b)
-    == dot(o, s, a) * cross(o, s, b) - cross(o, s, a) * dot(o, s, b)
   if sweep.is_in_first_half(a) == sweep.is_in_first_half(b) and cross(o, s, a) == 0 {
     not_positive(dot(o, s, s), cross(o, a, b), dot(o, s, a), cross(o, s, b))
   }
@@ -79,10 +76,7 @@ pub proof fn sweep_has_no_false_ties(sweep: Sweep, a: Point, b: Point) {
     // Then b is a multiple of a, and the factor has the sign of their dot product.
     prove dot(o, a, a) * cross(o, s, b)
       == dot(o, a, b) * cross(o, s, a) + dot(o, s, a) * cross(o, a, b)
-    prove dot(o, a, a) * dot(o, s, b)
-      == dot(o, a, b) * dot(o, s, a) - cross(o, s, a) * cross(o, a, b)
     has_a_direction(o, s, a)
-    has_a_direction(o, a, b)
     same_signs(dot(o, a, a), cross(o, s, b), dot(o, a, b), cross(o, s, a))
     same_signs(dot(o, a, a), dot(o, s, b), dot(o, a, b), dot(o, s, a))
   }
@@ -93,7 +87,6 @@ proof fn has_a_direction(o: Point, a: Point, b: Point) {
   claim cross(o, a, b) != 0 or dot(o, a, b) != 0
 
   prove dot(o, a, a) > 0 and dot(o, b, b) > 0
-  prove cross(o, a, b) * cross(o, a, b) + dot(o, a, b) * dot(o, a, b) == dot(o, a, a) * dot(o, b, b)
 }
 
 proof fn same_signs(scale: Int, left: Int, factor: Int, right: Int) {

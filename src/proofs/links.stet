@@ -6,9 +6,9 @@ pub proof fn crossing_links_are_blocked(a: Point, b: Point, c: Point, d: Point) 
   require geometry.do_cross(a, b, c, d)
   claim blocks(c, a, b) or blocks(d, a, b) or blocks(a, c, d) or blocks(b, c, d)
 
+  // With no witness every dot product here is positive, and the two sides have opposite signs.
   prove cross(a, b, d) * dot(c, a, b) - cross(a, b, c) * dot(d, a, b)
     == cross(c, d, b) * dot(a, c, d) - cross(c, d, a) * dot(b, c, d)
-  prove cross(a, b, d) - cross(a, b, c) == cross(c, d, a) - cross(c, d, b)
 
   if dot(c, a, b) > 0 and dot(d, a, b) > 0 and dot(a, c, d) > 0 and dot(b, c, d) > 0 {
     difference_has_sign(cross(a, b, d), cross(a, b, c), dot(c, a, b), dot(d, a, b))
