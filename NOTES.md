@@ -16,3 +16,18 @@
 5. A radio decides from its own position, its neighbors' and the packet, and from nothing else.
 6. When every radio knows its true neighbors, a packet with enough hops gets to any radio that a
    chain of links leads to.
+
+## Other rules
+- Of two neighbors that are equally near the destination, the one with the smaller x gets the packet,
+  and then the one with the smaller y.
+- A walk keeps the gap on its right, with x to the east and y to the north.
+- A walk moves to the next boundary at a radio whose link crosses the line from where it got stuck to
+  the destination, unless that link leads closer. It only happens after lost beacons.
+- Within a tick, crashes and restarts come first, then beacons, then packets in the script's order.
+- A try that gets no answer costs no hop and no time.
+- A radio deals with a packet one tick after it's passed on. If it has crashed by then, the packet is
+  lost, even at its destination.
+- Only beacons teach a radio its neighbors, and only beacons are lost. Packets never collide.
+- A packet that arrives on its last hop is delivered.
+- A radio's name is one word, with no `#` or control characters. A name or a setting can't be given
+  twice.

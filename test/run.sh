@@ -18,9 +18,9 @@ expect_text() {
   grep -qF -- "$2" "$1" || { echo "expected '$2' in $1, but got: $(cat "$1")"; exit 1; }
 }
 
-printf 'range 5\nradio A 0 0\nradio B 3 4\nsend A to B at 0\n' > in
-expect_exit 0 "$PROGRAM" in
-expect_text out 'path: A B'
+samples=$(dirname "$0")/../samples
+expect_exit 0 "$PROGRAM" "$samples/lake.txt"
+diff "$samples/lake.out" out
 
 printf 'range \377\n' > in
 expect_exit 1 "$PROGRAM" in
