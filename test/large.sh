@@ -1,12 +1,13 @@
 #!/bin/sh
 # Runs about 100,000 radios on a grid that spans the whole range of coordinates, so that nearly
 # every decision is a tie or a straight line. A long lake splits the grid, apart from its two ends.
-set -eu
+set -eux
 
 awk 'BEGIN {
   side = 321; step = 6250000; middle = 160
   print "range 9000000"
   print "hops 1000000"
+  print "beacons every 1000"  # So seldom that packets find the crashes first.
   for (x = 0; x < side; x++) for (y = 0; y < side; y++) {
     if (x >= 150 && x <= 170 && y >= 2 && y < side - 2) continue
     printf "radio r%d_%d %d %d\n", x, y, (x - middle) * step, (y - middle) * step
