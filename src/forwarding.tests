@@ -14,6 +14,12 @@ test "a tie goes the same way whatever the order" {
   expect decide(at(0, 0), [at(3, -1), at(3, 1)], packet) is :forward(Point { x: 3, y: -1 }, _)
 }
 
+test "a tie goes to the west before it goes to the south" {
+  diagonal = Packet { ..packet, target: at(5, 5) }
+  expect decide(at(0, 0), [at(1, 2), at(2, 1)], diagonal) is :forward(Point { x: 1, y: 2 }, _)
+  expect decide(at(0, 0), [at(2, 1), at(1, 2)], diagonal) is :forward(Point { x: 1, y: 2 }, _)
+}
+
 test "a packet may use its last hop to arrive" {
   spent = Packet { ..packet, hops_left: 0 }
   expect decide(at(10, 0), [], spent) == :deliver
@@ -84,6 +90,30 @@ test "a walk moves to the next gap where a link crosses the line to the target" 
 test "a walk doesn't move to the same gap twice" {
   expect carry(at(0, 0), at(10, 0), here => in_range(fence, here, 196))
     == Trip { path: [at(0, 0), at(1, 7)] + fence.reversed(), failure: :no_way_closer }
+}
+
+// A packet for (100, 0) got stuck at (0, 0), and has come from the west to a radio at (20, 61).
+// Returns its next hop, and how far east the line to the target enters the gap that it then
+// follows.
+fn step_beside_line(others: [Point]) -> (Point, Int) {
+  came_from = at(0, 61)
+  lap = Lap.new(Link { from: at(0, 0), to: came_from }, 6)
+  walk = Walk { stuck_at: at(0, 0), came_from, entered_at: geometry.start_of_line, lap }
+  held = Packet { target: at(100, 0), hops_left: 5, walk }
+  :forward(to, next) = decide(at(20, 61), others + [came_from], held) else panic("it goes on")
+  entered_at = next.walk?.entered_at else panic("it's still walking")
+  (to, 100 * entered_at.behind / (entered_at.behind + entered_at.ahead))
+}
+
+test "a link across the line is followed if it leads closer, but not if it leads exactly as close" {
+  expect step_beside_line([at(20, -59), at(30, 80)]) == (at(20, -59), 0)
+  expect step_beside_line([at(20, -60), at(30, 80)]) == (at(30, 80), 20)
+}
+
+test "of several links across the line, the farthest counts, wherever it is in the table" {
+  var others: List<Point> = [at(20, -100), at(0, -100), at(30, 80)]
+  others.insert(each(0..=3), at(50, -97))
+  expect step_beside_line(others) == (at(30, 80), 31)
 }
 
 test "a walk that can't get back to its first link stops long before the hop limit" {
