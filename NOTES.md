@@ -22,7 +22,10 @@
   and then the one with the smaller y.
 - A walk keeps the gap on its right, with x to the east and y to the north.
 - A walk moves to the next boundary at a radio whose link crosses the line from where it got stuck to
-  the destination, unless that link leads closer. It only happens after lost beacons.
+  the destination, unless that link leads closer. The link has to lead from the line's left to its
+  right, and cross it beyond the last place where the walk moved. Of several, the farthest counts.
+  It only happens at a radio that doesn't know the one where the packet got stuck, after lost beacons
+  or a crash.
 - Within a tick, crashes and restarts come first, then beacons, then packets in the script's order.
 - A try that gets no answer costs no hop and no time.
 - A radio deals with a packet one tick after it's passed on. If it has crashed by then, the packet is

@@ -115,7 +115,7 @@ fn continue_walk(here: Point, kept: [Point], packet: Packet, walk: Walk) -> Deci
 
 // If the line to the target leaves the current gap through one of this radio's links, the walk
 // moves to the gap on the other side. A link to a closer radio doesn't count, since following it
-// ends the walk. That leaves only links that were kept because a beacon from stuck_at was lost.
+// ends the walk. That leaves only links that were kept because this radio doesn't know stuck_at.
 fn next_gap(here: Point, kept: [Point], target: Point, walk: Walk) -> Entrance? {
   var farthest: Entrance? = none
   for end in kept {

@@ -17,6 +17,16 @@ test "of two packets in one tick, the first finds a crashed radio and the second
   expect endings.map(ending => ending.journey.silences.size) == [1, 0]
 }
 
+test "a walk can change boundary with no beacon lost, if the radio where it got stuck crashes" {
+  fence = "range 14\nradio S 0 0\nradio U 1 7\nradio V 1 -7\nradio W 11 10\nradio T 15 0\n"
+
+  // The first packet makes U forget S, just before U deals with the second.
+  endings = run(script.parse("{fence}crash S from 1\nsend U to S at 1\nsend S to T at 0"))
+  walker = endings.first_where(ending => ending.journey.number == 1) else panic("it ends")
+  expect walker.journey.hops.map(hop => hop.changes_gap) == [false, true, false]
+  expect walker.outcome == :delivered
+}
+
 // The model takes every tick in turn, and sends every beacon. It shares only the decision at each
 // radio with the real simulation.
 const last_tick = 100
