@@ -26,6 +26,8 @@
   right, and cross it beyond the last place where the walk moved. Of several, the farthest counts.
   It only happens at a radio that doesn't know the one where the packet got stuck, after lost beacons
   or a crash.
+- A walk has covered its whole boundary when it's about to take that boundary's first link again. It's
+  going in circles when it's about to repeat the latest of that boundary's 2nd, 4th, 8th … links.
 - Within a tick, crashes and restarts come first, then beacons, then packets in the script's order.
 - A try that gets no answer costs no hop and no time.
 - A radio deals with a packet one tick after it's passed on. If it has crashed by then, the packet is

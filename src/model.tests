@@ -1,0 +1,94 @@
+// A slow, plain version of the rules in README.md and NOTES.md for what a radio does with a packet.
+// It calls none of the program's code. It measures angles and crossings in floats, which are a fair
+// judge on a small map, and a packet remembers every link that it has walked.
+import math { tau }
+import ./forwarding { Failure }
+import ./geometry { Point }
+import ./maps { squared_gap }
+
+pub data Detour {
+  stuck_at: Point,
+  entered_at: F64 = 0.0,             // The fraction of the way from stuck_at to the target.
+  links: List<(Point, Point)> = [],  // Those walked on the current boundary.
+}
+
+pub type Move = pass(to: Point, Detour?) | give_up(Failure)
+
+// The packet isn't at its target, and has hops left.
+pub fn next_move(here: Point, known: [Point], target: Point, detour: Detour?) -> Move {
+  if known.is_empty() { return :give_up(:no_neighbors) }
+
+  distance = squared_gap(here, target)
+  if detour is some(current) and distance >= squared_gap(current.stuck_at, target) {
+    return walk_on(here, kept_ends(here, known), target, current)
+  }
+
+  closer = known.filter(other => squared_gap(other, target) < distance)
+  if closer.is_empty() {
+    return turn(here, kept_ends(here, known), target, Detour { stuck_at: here })
+  }
+
+  from_west = closer.sorted_by(other => other.y).sorted_by(other => other.x)
+  :pass(from_west.sorted_by(other => squared_gap(other, target))[0], none)
+}
+
+fn walk_on(here: Point, ends: [Point], target: Point, detour: Detour) -> Move {
+  stuck_at = detour.stuck_at
+  exits = ends
+    .filter(end => squared_gap(end, target) >= squared_gap(stuck_at, target))
+    .filter_map(end => fraction_cut(stuck_at, target, here, end).map(fraction => (end, fraction)))
+  if exits.max_by(exit => exit.1) is some((end, fraction)) and fraction > detour.entered_at {
+    return turn(here, ends, end, Detour { stuck_at, entered_at: fraction })
+  }
+
+  came_from = detour.links[detour.links.size - 1].0
+  link = (here, first_counterclockwise(here, ends, came_from))
+  if link == detour.links[0] { return :give_up(:no_way_closer) }
+
+  var watched = 1
+  while 2 * watched <= detour.links.size { watched *= 2 }
+  if link == detour.links[watched - 1] { return :give_up(:circling) }
+
+  turn(here, ends, came_from, detour)
+}
+
+fn turn(here: Point, ends: [Point], after: Point, detour: Detour) -> Move {
+  to = first_counterclockwise(here, ends, after)
+  :pass(to, Detour { ..detour, links: detour.links + [(here, to)] })
+}
+
+// By Pythagoras and Thales, this sum tells whether a point is outside a link's circle.
+fn kept_ends(here: Point, known: [Point]) -> List<Point> {
+  known.filter(end => known.all(other => {
+    other == end or squared_gap(here, other) + squared_gap(other, end) > squared_gap(here, end)
+  }))
+}
+
+fn first_counterclockwise(here: Point, ends: [Point], after: Point) -> Point {
+  ends.min_by(end => {
+    angle = bearing(here, end) - bearing(here, after)
+    if angle < 1e-9 { angle + tau } else { angle }
+  }) else panic("the shortest link is always kept")
+}
+
+fn bearing(from: Point, to: Point) -> F64 { F64(to.y - from.y).atan2(F64(to.x - from.x)) }
+
+// How far along the line from start to target it's cut by a link that leads from its left to its
+// right.
+fn fraction_cut(start: Point, target: Point, from: Point, to: Point) -> F64? {
+  (from_along, from_left) = seen_along(start, target, from)
+  (to_along, to_left) = seen_along(start, target, to)
+  if from_left <= 0 or to_left >= 0 { return none }
+
+  // There's only one division, so equal fractions come out equal.
+  fraction = F64(to_along * from_left - from_along * to_left)
+    / F64((from_left - to_left) * squared_gap(start, target))
+  if 0.0 < fraction < 1.0 { fraction } else { none }
+}
+
+// How far ahead and how far left a point is, looking from start to target, times the line's length.
+fn seen_along(start: Point, target: Point, point: Point) -> (Int, Int) {
+  (east, north) = (target.x - start.x, target.y - start.y)
+  (x, y) = (point.x - start.x, point.y - start.y)
+  (x * east + y * north, y * east - x * north)
+}
