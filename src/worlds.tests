@@ -26,6 +26,7 @@ pub data Trip {
   outcome: Outcome? = none,
 }
 
+pub fn Trip.path(self) -> List<Point> { [@send.source] + @hops.map(hop => hop.to) }
 pub fn Trip.holder(self) -> Point { @hops.last()?.to else @send.source }
 
 // For each neighbor that a radio knows, how many of its beacons in a row have been missed.

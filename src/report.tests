@@ -1,0 +1,98 @@
+import graph
+import ./maps { in_range, squared_gap }
+import ./script
+import ./worlds { Kind, Trip, World, name }
+
+fn names(radios: [Point]) -> Text { radios.map(name).join(" ") }
+
+fn target_name(world: World, trip: Trip) -> Text {
+  target = trip.send.target
+  if world.radios.has(target) { name(target) } else { "({target.x}, {target.y})" }
+}
+
+// A detour is found from the path: it lasts until the first radio that's closer, if there is one.
+fn expected_detours(trip: Trip) -> List<Text> {
+  stops = trip.path()
+  gaps = stops.map(stop => squared_gap(stop, trip.send.target))
+  var lines = List<Text>(), end = 0
+  while end < trip.hops.size {
+    start = end
+    end += 1
+    if trip.hops[start].stuck_at is none { continue }
+
+    while end < trip.hops.size and gaps[end] >= gaps[start] { end += 1 }
+    var line = "detour: stuck at {name(stops[start])}, walked {names(stops[start..end + 1])}"
+    for index in start..end {
+      if trip.hops[index].changes_gap { line += ", changed boundary at {name(stops[index])}" }
+    }
+
+    lines.push(
+      if gaps[end] < gaps[start] {
+        "{line}, closer at {name(stops[end])} (squared distance {gaps[end]} < {gaps[start]})"
+      } else {
+        "{line}, never closer (squared distance {gaps[start]})"
+      }
+    )
+  }
+
+  lines
+}
+
+fn expected_finding(world: World, trip: Trip, now: Int) -> Text {
+  target = target_name(world, trip)
+  up = world.radios.filter(radio => world.is_up(radio, now))
+  if not world.radios.has(trip.send.target) { return "no radio stands at {target}" }
+  if not up.has(trip.send.target) { return "{target} was down" }
+
+  reached = graph.reachable([trip.holder()], here => in_range(up, here, world.range * world.range))
+  article = if reached.has(trip.send.target) { "a" } else { "no" }
+  "{article} chain of working radios led from {name(trip.holder())} to {target}"
+}
+
+fn expected_ending(world: World, trip: Trip) -> List<Text> {
+  (holder, now) = (name(trip.holder()), trip.send.at + trip.hops.size)
+  time = "at tick {now} after {trip.hops.size} {if trip.hops.size == 1 { "hop" } else { "hops" }}"
+  match trip.outcome else panic("every trip has ended") {
+    :delivered => ["delivered {time}"]
+    :holder_down => ["failed {time}: {holder} was down when it had the packet"]
+    :dropped(failure) => {
+      reason = match failure {
+        :out_of_hops => "the hop limit ran out at {holder}"
+        :no_neighbors => "{holder} knew of no neighbor"
+        :no_way_closer => "{holder} found that the whole boundary had been walked"
+        :circling => "{holder} found that the walk was going in circles"
+      }
+
+      ["failed {time}: {reason}", "on the map: {expected_finding(world, trip, now)}"]
+    }
+  }
+}
+
+fn expected_text(world: World) -> Text {
+  trips = world.play()
+  var out = ""
+  for index, trip in trips {
+    ends = "{name(trip.send.source)} to {target_name(world, trip)}"
+    out += "packet {index + 1}: {ends}, sent at tick {trip.send.at}\n  path: {names(trip.path())}\n"
+    tries = trip.silences.map(silence => {
+      "no answer: {name(silence.sender)} tried {name(silence.neighbor)} at tick {silence.at}"
+    })
+
+    for line in expected_detours(trip) + tries + expected_ending(world, trip) {
+      out += "  {line}\n"
+    }
+
+    out += "\n"
+  }
+
+  failed = trips.count(trip => trip.outcome != :delivered)
+  out + "{trips.size} packets: {trips.size - failed} delivered, {failed} failed\n"
+}
+
+test "the whole report is the one that the model gives" (seed: u32) {
+  for kind in Kind.all {
+    world = worlds.draw(kind, seed)
+    parsed = script.parse(world.script())
+    expect text(parsed, simulation.run(parsed)) == expected_text(world)
+  }
+}
