@@ -1,7 +1,10 @@
+import graph
 import ./forwarding { Failure }
-import ./maps { at }
+import ./geometry { Point }
+import ./maps { at, in_range }
+import ./scenario { Send }
 import ./script
-import ./worlds { Kind, Trip, World }
+import ./worlds { Fault, Kind, Trip, World }
 
 const diamond = "range 5\nradio A 0 0\nradio B 4 0\nradio C 4 3\nradio D 8 0\n"
 
@@ -62,4 +65,46 @@ test "matches the model on maps that have every outcome, and repeated changes of
   for outcome in outcomes { expect seen.any(trip => trip.outcome == outcome) }
   expect seen.any(trip => trip.hops.count(hop => hop.changes_gap) >= 2)
   expect seen.any(trip => trip.silences.size >= 2)
+}
+
+// The model's floats can't judge a huge map, but stretching a map changes none of its decisions.
+test "paths are the same on a map that's stretched to the limits, and listed backward" (seed: u32) {
+  for kind in Kind.all {
+    world = worlds.draw(kind, seed)
+    huge = World {
+      ..world,
+      radios: world.radios.reversed().map(stretched),
+      range: world.range * stretch,
+      crashes: world.crashes.map(stretched_fault),
+      losses: world.losses.map(stretched_fault),
+      sends: world.sends.map(send => {
+        Send { ..send, source: stretched(send.source), target: stretched(send.target) }
+      }),
+    }
+
+    expect simulated_trips(huge).map(trip => (trip.path(), trip.outcome))
+      == world.play().map(trip => (trip.path().map(stretched), trip.outcome))
+  }
+}
+
+const stretch = 25_000_000  // Drawn coordinates go up to 40.
+
+fn stretched(point: Point) -> Point { at(point.x * stretch, point.y * stretch) }
+
+fn stretched_fault(fault: Fault) -> Fault {
+  Fault { ..fault, radio: stretched(fault.radio), listener: fault.listener.map(stretched) }
+}
+
+test "from the first beacons after the last fault, every route is found again" (seed: u32) {
+  var world = World { ..worlds.draw(:crowded, seed), hop_limit: 1000 }
+  last_fault_ends = (world.crashes + world.losses).filter_map(fault => fault.until).max() else 0
+  healed_at = last_fault_ends.round_up(world.interval)
+  world.sends.append(world.sends.map(send => Send { ..send, at: healed_at }))
+  for trip in simulated_trips(world).filter(trip => trip.send.at >= healed_at) {
+    reached = graph.reachable([trip.send.source], here => {
+      in_range(world.radios, here, world.range * world.range)
+    })
+
+    expect (trip.outcome == :delivered) == reached.has(trip.send.target)
+  }
 }
