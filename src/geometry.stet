@@ -61,7 +61,18 @@ pub spec fn do_cross(a: Point, b: Point, c: Point, d: Point) -> Bool {
 pub spec fn are_opposite(p: Int, q: Int) -> Bool { p < 0 < q or q < 0 < p }
 
 // A place on a line from a start to a target, as the ratio of the parts behind it and ahead of it.
-pub data Crossing { behind: Int, ahead: Int }
+pub data Crossing { behind: Int, ahead: Int } where behind >= 0 and ahead > 0
+
+// The place is behind / whole() of the way along its line.
+pub spec fn Crossing.whole(self) -> Int { @behind + @ahead }
+
+// Whether this place on the line from start to target is exactly in line with a and b.
+pub spec fn Crossing.is_in_line(self, start: Point, target: Point, a: Point, b: Point) -> Bool {
+  // How far the place is from a, times whole().
+  east = @whole() * (start.x - a.x) + @behind * (target.x - start.x)
+  north = @whole() * (start.y - a.y) + @behind * (target.y - start.y)
+  east * (b.y - a.y) == north * (b.x - a.x)
+}
 
 pub const start_of_line = Crossing { behind: 0, ahead: 1 }
 
@@ -69,6 +80,9 @@ pub const start_of_line = Crossing { behind: 0, ahead: 1 }
 // Touching isn't crossing, so it's none if an end of either one lies on the other.
 pub fn crossing(start: Point, target: Point, from: Point, to: Point) -> Crossing? {
   claim (result is not none) == (do_cross(start, target, from, to) and cross(from, to, start) < 0)
+  claim if result is some(place) {
+    place.behind > 0 and place.is_in_line(start, target, from, to)
+  }
 
   behind = -cross(from, to, start)
   ahead = cross(from, to, target)
@@ -78,5 +92,8 @@ pub fn crossing(start: Point, target: Point, from: Point, to: Point) -> Crossing
 
 // Whether this is strictly nearer the target than another place on the same line.
 pub fn Crossing.is_beyond(self, other: Crossing) -> Bool {
+  // It has the smaller fraction of the line still ahead of it.
+  claim result == (@ahead * other.whole() < other.ahead * @whole())
+
   i128(@behind) * other.ahead > i128(other.behind) * @ahead
 }

@@ -1,4 +1,4 @@
-// Why a sweep puts directions in a consistent order.
+// Why directions in a sweep, and places on a line, are in a consistent order.
 part of geometry
 
 // A sweep never puts three directions in a circular order.
@@ -93,4 +93,8 @@ proof fn same_signs(scale: Int, left: Int, factor: Int, right: Int) {
   require scale > 0, factor != 0, scale * left == factor * right
   claim (left == 0) == (right == 0)
   claim (left > 0) == if factor > 0 { right > 0 } else { right < 0 }
+}
+
+pub proof fn beyond_is_transitive(a: Crossing, b: Crossing, c: Crossing) {
+  claim if a.is_beyond(b) and b.is_beyond(c) { a.is_beyond(c) }
 }
