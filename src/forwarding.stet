@@ -27,13 +27,16 @@ pub type Decision = deliver | forward(to: Point, Packet) | drop(Failure)
 pub fn decide(here: Point, neighbors: [Point], packet: Packet) -> Decision {
   claim (result is :deliver) == (here == packet.target)
   claim (result is :drop(:out_of_hops)) == (here != packet.target and packet.hops_left == 0)
+  claim (result is :drop(:no_neighbors))
+    == (here != packet.target and packet.hops_left > 0 and neighbors.is_empty())
+  claim if result is :drop(:no_way_closer | :circling) { not is_free(here, packet) }
   claim if result is :forward(to, next) {
     neighbors.has(to) and is_fair_hop(here, packet, to, next)
   }
 
   // A hop that isn't part of a walk goes to the neighbor nearest the target.
   claim if result is :forward(to, next) and next.walk is none {
-    every other in neighbors { not is_closer(other, to, packet.target) }
+    every other in neighbors { is_preferred(to, other, packet.target) }
   }
 
   // A packet that's free to move closer always does.
@@ -79,6 +82,11 @@ pub spec fn is_fair_hop(here: Point, packet: Packet, to: Point, next: Packet) ->
 }
 
 // A tie goes to the west and then the south, so that the order of a radio's table never matters.
+pub spec fn is_preferred(chosen: Point, other: Point, target: Point) -> Bool {
+  wins_tie = chosen.x < other.x or (chosen.x == other.x and chosen.y <= other.y)
+  not is_closer(other, chosen, target) and (is_closer(chosen, other, target) or wins_tie)
+}
+
 fn nearest_to(target: Point, neighbors: [Point]) -> Point? {
   neighbors.min_by(neighbor => (squared_distance(neighbor, target), neighbor.x, neighbor.y))
 }

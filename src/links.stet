@@ -9,7 +9,16 @@ import ./geometry { Point, cross, dot, squared_distance }
 
 // A witness on the circle itself counts. Otherwise a square would keep both of its diagonals.
 pub fn blocks(witness: Point, a: Point, b: Point) -> Bool {
+  claim result == (witness != a and witness != b and is_in_circle(witness, a, b))
+
   witness != a and witness != b and dot(witness, a, b) <= 0
+}
+
+// Whether a point is no farther from the middle of a link than its ends are. Lengths are doubled,
+// so that they're whole.
+pub spec fn is_in_circle(point: Point, a: Point, b: Point) -> Bool {
+  (east, north) = (2 * point.x - a.x - b.x, 2 * point.y - a.y - b.y)
+  east * east + north * north <= squared_distance(a, b)
 }
 
 // Returns the neighbors to which the radio at `here` keeps a link.
@@ -19,5 +28,9 @@ pub fn kept(here: Point, neighbors: [Point]) -> List<Point> {
     result.has(end) == every witness in neighbors { not blocks(witness, here, end) }
   }
 
+  // Setting links aside never leaves a radio with none.
+  claim result.is_empty() == neighbors.is_empty()
+
+  proof shortest_link_is_clear(here, neighbors)
   neighbors.filter(end => not neighbors.any(witness => blocks(witness, here, end)))
 }

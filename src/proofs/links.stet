@@ -29,6 +29,18 @@ pub proof fn witness_is_nearer(witness: Point, a: Point, b: Point) {
   claim squared_distance(witness, b) < squared_distance(a, b)
 }
 
+proof fn shortest_link_is_clear(here: Point, neighbors: [Point]) {
+  claim neighbors.is_empty() or any end in neighbors {
+    every witness in neighbors { not blocks(witness, here, end) }
+  }
+
+  if neighbors.min_by(end => squared_distance(here, end)) is some(nearest) {
+    prove every witness in neighbors { not blocks(witness, here, nearest) } by {
+      if blocks(witness, here, nearest) { witness_is_nearer(witness, here, nearest) }
+    }
+  }
+}
+
 // A link never passes over a radio that's in a straight line between its ends.
 pub proof fn radio_in_line_blocks(a: Point, middle: Point, b: Point) {
   require middle != a and middle != b
