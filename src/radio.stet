@@ -1,6 +1,6 @@
 // One radio. All that it stores is a table of the neighbors whose beacons it has heard lately.
 import ./forwarding { Decision, Packet }
-import ./geometry { Point }
+import ./geometry { Point, is_closer }
 
 // A neighbor is forgotten once this many of its beacons in a row have been missed.
 pub const patience = 3
@@ -17,7 +17,23 @@ pub spec fn Handling.is_fair(self, here: Point, packet: Packet) -> Bool {
   match @decision {
     :deliver => here == packet.target
     :forward(to, next) => forwarding.is_fair_hop(here, packet, to, next)
-    :drop(_) => here != packet.target
+    :drop(:out_of_hops) => here != packet.target and packet.hops_left == 0
+    :drop(:no_neighbors) => here != packet.target and packet.hops_left > 0
+    :drop(:no_way_closer | :circling) => {
+      here != packet.target and packet.hops_left > 0 and not forwarding.is_free(here, packet)
+    }
+  }
+}
+
+// Given this neighbor, the radio doesn't say that it has none, doesn't get stuck if it's closer,
+// and doesn't pick a worse one outside a walk.
+pub spec fn Handling.considers(self, neighbor: Point, here: Point, packet: Packet) -> Bool {
+  match @decision {
+    :deliver => true
+    :drop(failure) => failure != :no_neighbors
+    :forward(to, next) if next.walk is none => forwarding.is_preferred(to, neighbor, packet.target)
+    :forward(_, _) =>
+      not (forwarding.is_free(here, packet) and is_closer(neighbor, here, packet.target))
   }
 }
 
@@ -25,9 +41,33 @@ pub fn Radio.new(position: Point) -> Radio { Radio { position, last_heard: Map()
 
 pub fn Radio.neighbors(self) -> List<Point> { @last_heard.keys() }
 
+pub spec fn Radio.knows(self, other: Point) -> Bool { @last_heard.has(other) }
+
 // Ends a round, in which beacons arrived from these positions.
 pub fn Radio.hear(edit self, round: Round, beacons: [Point]) {
-  for position in beacons { @last_heard[position] = round }
+  claim @position == old @position
+
+  // It learns just the radios that it heard, and forgets just those that it has missed three times.
+  claim every other: Point {
+    @last_heard.get(other)
+      == if beacons.has(other) {
+        some(round)
+      } else if (old @last_heard).get(other) is some(heard) and round - heard < 3 {
+        some(heard)
+      } else {
+        none
+      }
+  }
+
+  for index, position in beacons {
+    invariant every other: Point {
+      @last_heard.get(other)
+        == if beacons[..index].has(other) { some(round) } else { (old @last_heard).get(other) }
+    }
+
+    @last_heard[position] = round
+  }
+
   @last_heard.retain((_, heard) => round - heard < patience)
 }
 
@@ -36,6 +76,22 @@ pub fn Radio.handle(edit self, packet: Packet, answers: fn(Point) -> Bool) -> Ha
   claim terminates
   claim @position == old @position
   claim result.is_fair(@position, packet)
+
+  // The decision is the one for the table that's left, so all of decide's claims hold for it.
+  claim result.decision == forwarding.decide(@position, @neighbors(), packet)
+  claim if result.decision is :forward(to, _) { @knows(to) and answers(to) }
+
+  // The table loses just the neighbors that are reported as silent, and they were.
+  claim every other: Point {
+    @knows(other) == ((old self).knows(other) and not result.silent.has(other))
+  }
+
+  claim every other in result.silent { (old self).knows(other) and not answers(other) }
+
+  // No neighbor that would have answered is overlooked.
+  claim every other: Point {
+    if (old self).knows(other) and answers(other) { result.considers(other, @position, packet) }
+  }
 
   var silent = List<Point>()
   loop {
