@@ -1,13 +1,25 @@
 // Who is within range of whom. The map is cut into squares as wide as the range, so a search only
 // has to look in nine of them.
+part proofs/coverage
+
 import ./geometry { Point, squared_distance }
 import ./scenario { Positive }
 
 type Square = (Int, Int)
 
-pub type Coverage { range: Positive, squares: Map<Square, List<Point>> }
+pub type Coverage { pub readonly range: Positive, squares: Map<Square, List<Point>> }
+  claim every square, radios in @squares {
+    every radio in radios { square_of(radio, @range) == square }
+  }
+
+pub spec fn Coverage.has(self, radio: Point) -> Bool {
+  @squares.get(square_of(radio, @range)) is some(radios) and radios.has(radio)
+}
 
 pub fn Coverage.new(radios: [Point], range: Positive) -> Coverage {
+  claim result.range == range
+  claim every point: Point { result.has(point) == radios.has(point) }
+
   var squares = Map<Square, List<Point>>()
   for radio in radios {
     squares.get_or_insert(square_of(radio, range), []).push(radio)
@@ -16,12 +28,32 @@ pub fn Coverage.new(radios: [Point], range: Positive) -> Coverage {
   Coverage { range, squares }
 }
 
+pub spec fn Coverage.reaches(self, here: Point, other: Point) -> Bool {
+  @has(other) and other != here and geometry.is_within(here, other, @range)
+}
+
 // The other radios that one at `here` can hear.
 pub fn Coverage.around(self, here: Point) -> List<Point> {
+  claim every other in result { @reaches(here, other) }
+  claim every other: Point {
+    if @reaches(here, other) { result.has(other) }
+  } by {
+    nine_squares_are_enough(here, other, @range)
+  }
+
   var found = List<Point>()
-  for square in squares_near(here, @range) {
+  near = squares_near(here, @range)
+  for index, square in near {
+    invariant every other in found { @reaches(here, other) }
+    invariant every other: Point {
+      if @reaches(here, other) and near[..index].has(square_of(other, @range)) { found.has(other) }
+    }
+
     radios = @squares.get(square) else continue
-    for radio in radios {
+    spec earlier = found
+    for at, radio in radios {
+      invariant found == earlier + radios[..at].filter(other => @reaches(here, other))
+
       if radio != here and is_in_range(here, radio, @range) { found.push(radio) }
     }
   }

@@ -17,9 +17,23 @@ pub type Faults {
   losses: Map<(Point, Point?), List<Span>>,
 }
 
-pub fn Faults.new() -> Faults { Faults { outages: Map(), losses: Map() } }
+pub fn Faults.new() -> Faults {
+  claim every radio: Point {
+    every now: Int { result.is_up(radio, now) }
+  }
+
+  Faults { outages: Map(), losses: Map() }
+}
 
 pub fn Faults.crash(edit self, radio: Point, span: Span) {
+  // It takes that radio down for just that span, whatever other crashes there are.
+  claim every other: Point {
+    every now: Int {
+      is_hit = other == radio and span.from <= now and not (span.until is some(end) and end <= now)
+      @is_up(other, now) == ((old self).is_up(other, now) and not is_hit)
+    }
+  }
+
   @outages.get_or_insert(radio, []).push(span)
 }
 

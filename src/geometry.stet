@@ -23,6 +23,10 @@ pub fn is_closer(a: Point, b: Point, target: Point) -> Bool {
   squared_distance(a, target) < squared_distance(b, target)
 }
 
+pub spec fn is_within(a: Point, b: Point, distance: Int) -> Bool {
+  squared_distance(a, b) <= distance * distance
+}
+
 // The dot product of the rays from origin to a and to b. It's positive if they make an acute angle.
 pub fn dot(origin: Point, a: Point, b: Point) -> Int {
   (a.x - origin.x) * (b.x - origin.x) + (a.y - origin.y) * (b.y - origin.y)
