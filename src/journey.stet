@@ -31,12 +31,28 @@ pub type Journey {
     }
   }
 
+  // Outside a walk every hop gets closer, and a walk starts at the radio where it says it got
+  // stuck.
+  claim every i, hop in @hops {
+    from = @hops.get(i - 1)?.to else @send.source
+    if hop.stuck_at is some(stuck_at) {
+      stuck_at == from or stuck_at == @hops.get(i - 1)?.stuck_at
+    } else {
+      is_closer(hop.to, from, @send.target)
+    }
+  }
+
 pub fn Journey.new(number: Int, send: Send, hop_limit: Size) -> Journey {
   Journey { number, send, hop_limit, packet: Packet { target: send.target, hops_left: hop_limit } }
 }
 
 // The radio that has the packet.
 pub fn Journey.holder(self) -> Point { @hops.last()?.to else @send.source }
+
+// The radio that had the packet after this many hops.
+pub spec fn Journey.holder_after(self, hops: Int) -> Point {
+  @hops.get(hops - 1)?.to else @send.source
+}
 
 // The tick at which the holder deals with the packet. Each hop takes one.
 pub fn Journey.now(self) -> Int { @send.at + @hops.size }
@@ -47,6 +63,18 @@ pub fn Journey.record(edit self, handling: Handling) -> Outcome? {
   claim @number == old @number and @send == old @send and @hop_limit == old @hop_limit
   claim if result is none { @packet.hops_left < old @packet.hops_left }
   claim if result is some(outcome) { (outcome is :delivered) == (@holder() == @send.target) }
+  claim if handling.decision is :forward(to, next) {
+    @hops.last() is some(hop) and hop.to == to and @hops == old @hops + [hop] and @packet == next
+  } else {
+    @hops == old @hops and @packet == old @packet
+  }
+
+  claim every silence in @silences {
+    (old @silences).has(silence)
+      or (silence.sender == old @holder()
+        and handling.silent.has(silence.neighbor)
+        and silence.at == old @now())
+  }
 
   for neighbor in handling.silent {
     @silences.push(Silence { sender: @holder(), neighbor, at: @now() })

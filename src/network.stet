@@ -10,8 +10,25 @@ import ./scenario { Scenario }
 
 type Station { radio: Radio, started_at: Int, next_round: Round }
 
-pub type Network { scenario: read Scenario, coverage: Coverage, stations: Map<Point, Station> }
+pub type Network {
+  pub readonly scenario: read Scenario,
+  coverage: Coverage,
+  stations: Map<Point, Station>,
+}
   claim every position, station in @stations { station.radio.position == position }
+  claim covers(@coverage, @scenario)
+  claim every _, station in @stations { knows_only_neighbors(station.radio, @scenario) }
+
+spec fn covers(coverage: Coverage, scenario: Scenario) -> Bool {
+  coverage.range == scenario.range
+    and every point: Point { coverage.has(point) == scenario.names.has(point) }
+}
+
+spec fn knows_only_neighbors(listener: Radio, scenario: Scenario) -> Bool {
+  every other: Point {
+    if listener.knows(other) { scenario.is_neighbor(listener.position, other) }
+  }
+}
 
 pub fn Network.new(scenario: Scenario) -> Network {
   Network {
@@ -24,7 +41,18 @@ pub fn Network.new(scenario: Scenario) -> Network {
 // Has the radio at `here` handle a packet, or returns none if it's down. Calls have to come in the
 // order of time.
 pub fn Network.hand_to(edit self, here: Point, packet: Packet, now: Int) -> Handling? {
+  claim identical(@scenario, old @scenario)
+  claim (result is none) == not @scenario.faults.is_up(here, now)
   claim if result is some(handling) { handling.is_fair(here, packet) }
+  claim if result is some(handling) and handling.decision is :forward(to, _) {
+    @scenario.is_neighbor(here, to) and @scenario.faults.is_up(to, now)
+  }
+
+  claim if result is some(handling) {
+    every other in handling.silent {
+      @scenario.is_neighbor(here, other) and not @scenario.faults.is_up(other, now)
+    }
+  }
 
   faults = @scenario.faults
   if not faults.is_up(here, now) { return none }
@@ -42,6 +70,9 @@ pub fn Network.hand_to(edit self, here: Point, packet: Packet, now: Int) -> Hand
 
 // Delivers the beacons that the radio hasn't had yet, apart from any that it would have forgotten.
 fn Station.catch_up(edit self, scenario: Scenario, coverage: Coverage, now: Int) {
+  proved require covers(coverage, scenario), knows_only_neighbors(@radio, scenario)
+  claim @radio.position == old @radio.position and knows_only_neighbors(@radio, scenario)
+
   latest = now / scenario.beacon_interval
   if latest < @next_round { return }
 

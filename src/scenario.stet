@@ -15,6 +15,11 @@ pub data Scenario {
 
 pub data Send { source: Point, target: Point, at: Tick }
 
+// Whether `other` is another radio on the map, within range of `here`.
+pub spec fn Scenario.is_neighbor(self, here: Point, other: Point) -> Bool {
+  @names.has(other) and other != here and geometry.is_within(here, other, @range)
+}
+
 // The name of the radio at a position, or the coordinates if there's none.
 pub fn Scenario.name(self, position: Point) -> Text {
   @names.get(position) else "({position.x}, {position.y})"

@@ -1,4 +1,5 @@
 // Runs a scenario until every packet has ended.
+import ./forwarding
 import ./journey { Journey, Outcome }
 import ./network { Network }
 import ./scenario { Scenario }
@@ -19,9 +20,8 @@ pub fn run(scenario: Scenario) -> List<Ending> {
     is_scripted(ending.journey, scenario) and ending.journey.hops.size <= scenario.hop_limit
   }
 
-  claim every ending in result {
-    if ending.outcome is :delivered { ending.journey.holder() == ending.journey.send.target }
-  }
+  claim every ending in result { is_possible(ending.journey, scenario) }
+  claim every ending in result { is_true_outcome(ending.outcome, ending.journey, scenario) }
 
   var network = Network(scenario), pending = Heap<Journey>(), endings = List<Ending>()
   for number, send in scenario.sends {
@@ -38,6 +38,10 @@ pub fn run(scenario: Scenario) -> List<Ending> {
     invariant pending.size + endings.size == scenario.sends.size
     invariant every journey in pending.items() { is_scripted(journey, scenario) }
     invariant every ending in endings { is_scripted(ending.journey, scenario) }
+    invariant identical(network.scenario, scenario)
+    invariant every journey in pending.items() { is_possible(journey, scenario) }
+    invariant every ending in endings { is_possible(ending.journey, scenario) }
+    invariant every ending in endings { is_true_outcome(ending.outcome, ending.journey, scenario) }
 
     invariant every number in 0..scenario.sends.size {
       pending.items().count(journey => journey.number == number)
@@ -58,11 +62,45 @@ spec fn is_scripted(journey: Journey, scenario: Scenario) -> Bool {
   scenario.sends.get(journey.number) == journey.send and journey.hop_limit == scenario.hop_limit
 }
 
+// Each hop is to a neighbor on the real map, at a tick when both radios are up. Each try that got
+// no answer is to a neighbor that was down.
+spec fn is_possible(journey: Journey, scenario: Scenario) -> Bool {
+  hops_are_real = every index, hop in journey.hops {
+    scenario.is_neighbor(journey.holder_after(index), hop.to)
+      and scenario.faults.is_up(journey.holder_after(index), journey.send.at + index)
+      and scenario.faults.is_up(hop.to, journey.send.at + index)
+  }
+
+  hops_are_real and every silence in journey.silences {
+    scenario.is_neighbor(silence.sender, silence.neighbor)
+      and not scenario.faults.is_up(silence.neighbor, silence.at)
+  }
+}
+
+spec fn is_true_outcome(outcome: Outcome, journey: Journey, scenario: Scenario) -> Bool {
+  if not scenario.faults.is_up(journey.holder(), journey.now()) {
+    outcome is :holder_down
+  } else if journey.holder() == journey.send.target {
+    outcome is :delivered
+  } else if journey.hops.size == scenario.hop_limit {
+    outcome is :dropped(:out_of_hops)
+  } else if forwarding.is_free(journey.holder(), journey.packet) {
+    outcome is :dropped(:no_neighbors)
+  } else {
+    outcome is :dropped(:no_neighbors | :no_way_closer | :circling)
+  }
+}
+
 // Packets share the radios' tables, so their order matters. Within a tick it's the script's.
 fn is_due_before(a: Journey, b: Journey) -> Bool { (a.now(), a.number) < (b.now(), b.number) }
 
 // Takes one hop, or else returns the outcome.
 fn advance(edit journey: Journey, edit network: Network) -> Outcome? {
+  proved require is_scripted(journey, network.scenario), is_possible(journey, network.scenario)
+  claim identical(network.scenario, old network.scenario)
+  claim is_possible(journey, network.scenario)
+  claim if result is some(outcome) { is_true_outcome(outcome, journey, network.scenario) }
+
   handling =
     network.hand_to(journey.holder(), journey.packet, journey.now()) else return :holder_down
   journey.record(handling)
