@@ -2,6 +2,8 @@
 // of the neighbors that it knows, and the packet.
 must not panic
 
+part walk_rules, proofs/forwarding
+
 import ./geometry { Crossing, Point, Sweep, is_closer, squared_distance }
 import ./laps { Lap, Link }
 import ./links
@@ -25,6 +27,7 @@ pub type Failure =
 pub type Decision = deliver | forward(to: Point, Packet) | drop(Failure)
 
 pub fn decide(here: Point, neighbors: [Point], packet: Packet) -> Decision {
+  proved require not neighbors.has(here), packet.walk?.came_from != here
   claim (result is :deliver) == (here == packet.target)
   claim (result is :drop(:out_of_hops)) == (here != packet.target and packet.hops_left == 0)
   claim (result is :drop(:no_neighbors))
@@ -43,6 +46,25 @@ pub fn decide(here: Point, neighbors: [Point], packet: Packet) -> Decision {
   claim if packet.hops_left > 0 and is_free(here, packet) {
     every other in neighbors {
       if is_closer(other, here, packet.target) { result is :forward(_, next) and next.walk is none }
+    }
+  }
+
+  // A walk starts on the first kept link counterclockwise from the target.
+  claim if is_free(here, packet) and result is :forward(to, next) and next.walk is some(walk) {
+    is_first_turn(here, links.kept(here, neighbors), packet.target, to)
+      and walk.entered_at == geometry.start_of_line
+      and walk.lap == Lap.new(Link { from: here, to }, next.hops_left)
+  }
+
+  // It stays on its boundary until a kept link is an exit.
+  claim if not is_free(here, packet)
+      and packet.walk is some(walk)
+      and result is not :deliver | :drop(:out_of_hops | :no_neighbors) {
+    kept = links.kept(here, neighbors)
+    if every end in kept { exit_at(here, end, packet.target, walk) is none } {
+      follows_boundary(here, kept, walk, result)
+    } else {
+      takes_farthest_exit(here, kept, packet.target, walk, result)
     }
   }
 
@@ -72,6 +94,8 @@ pub spec fn is_free(here: Point, packet: Packet) -> Bool {
 pub spec fn is_fair_hop(here: Point, packet: Packet, to: Point, next: Packet) -> Bool {
   next.target == packet.target
     and next.hops_left == packet.hops_left - 1
+    and to != here
+    and (next.walk is none or next.walk?.came_from == here)
     and if not is_free(here, packet) {
       next.walk?.stuck_at == packet.walk?.stuck_at
     } else if next.walk is some(walk) {
@@ -125,10 +149,16 @@ fn continue_walk(here: Point, kept: [Point], packet: Packet, walk: Walk) -> Deci
 // moves to the gap on the other side. A link to a closer radio doesn't count, since following it
 // ends the walk. That leaves only links that were kept because this radio doesn't know stuck_at.
 fn next_gap(here: Point, kept: [Point], target: Point, walk: Walk) -> Entrance? {
+  claim is_farthest_exit(result, here, kept, target, walk)
+
   var farthest: Entrance? = none
-  for end in kept {
+  for index, end in kept {
+    invariant is_farthest_exit(farthest, here, kept[..index], target, walk)
+
     if is_closer(end, walk.stuck_at, target) { continue }
     at = geometry.crossing(walk.stuck_at, target, here, end) else continue
+    spec best = farthest?.at else walk.entered_at
+    proof farther_exit_leads(at, best, here, kept[..index], target, walk)
     if at.is_beyond(farthest?.at else walk.entered_at) { farthest = Entrance { toward: end, at } }
   }
 
@@ -140,9 +170,7 @@ fn next_link(here: Point, kept: [Point], after: Point) -> Point? {
   claim (result is none) == kept.is_empty()
   claim if result is some(to) { kept.has(to) }
   claim if result is some(to) and after != here and not kept.has(here) {
-    every end in kept {
-      not Sweep { center: here, start: after }.meets_before(end, to)
-    }
+    is_first_turn(here, kept, after, to)
   }
 
   sweep = Sweep { center: here, start: after }
@@ -160,13 +188,4 @@ fn next_link(here: Point, kept: [Point], after: Point) -> Point? {
   }
 
   first
-}
-
-proof fn nothing_precedes(sweep: Sweep, ends: [Point], earlier: Point, first: Point) {
-  require sweep.start != sweep.center, earlier != sweep.center, first != sweep.center
-  require sweep.meets_before(earlier, first)
-  require every end in ends { end != sweep.center and not sweep.meets_before(end, first) }
-  claim every end in ends { not sweep.meets_before(end, earlier) } by {
-    if sweep.meets_before(end, earlier) { geometry.sweep_is_transitive(sweep, end, earlier, first) }
-  }
 }

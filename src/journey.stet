@@ -23,6 +23,7 @@ pub type Journey {
   claim @hops.size + @packet.hops_left == @hop_limit
   claim @packet.target == @send.target
   claim @packet.walk?.stuck_at == @hops.last()?.stuck_at
+  claim if @packet.walk is some(walk) { walk.came_from != @hops.last()?.to }
 
   // A packet leaves a walk only at a point strictly closer than where it got stuck.
   claim every i in 1..@hops.size {

@@ -41,6 +41,7 @@ pub fn Network.new(scenario: Scenario) -> Network {
 // Has the radio at `here` handle a packet, or returns none if it's down. Calls have to come in the
 // order of time.
 pub fn Network.hand_to(edit self, here: Point, packet: Packet, now: Int) -> Handling? {
+  proved require packet.walk?.came_from != here
   claim identical(@scenario, old @scenario)
   claim (result is none) == not @scenario.faults.is_up(here, now)
   claim if result is some(handling) { handling.is_fair(here, packet) }

@@ -9,6 +9,7 @@ pub const patience = 3
 pub type Round = Int where it >= 0
 
 pub type Radio { pub readonly position: Point, last_heard: Map<Point, Round> }
+  claim not @last_heard.has(@position)
 
 // What became of a packet, and the neighbors that were tried first and didn't answer.
 pub data Handling { decision: Decision, silent: List<Point> }
@@ -45,6 +46,7 @@ pub spec fn Radio.knows(self, other: Point) -> Bool { @last_heard.has(other) }
 
 // Ends a round, in which beacons arrived from these positions.
 pub fn Radio.hear(edit self, round: Round, beacons: [Point]) {
+  proved require not beacons.has(@position)
   claim @position == old @position
 
   // It learns just the radios that it heard, and forgets just those that it has missed three times.
@@ -73,6 +75,7 @@ pub fn Radio.hear(edit self, round: Round, beacons: [Point]) {
 
 // A neighbor that doesn't answer is forgotten at once, and the radio decides again without it.
 pub fn Radio.handle(edit self, packet: Packet, answers: fn(Point) -> Bool) -> Handling {
+  proved require packet.walk?.came_from != @position
   claim terminates
   claim @position == old @position
   claim result.is_fair(@position, packet)

@@ -65,6 +65,8 @@ spec fn is_scripted(journey: Journey, scenario: Scenario) -> Bool {
 // Each hop is to a neighbor on the real map, at a tick when both radios are up. Each try that got
 // no answer is to a neighbor that was down.
 spec fn is_possible(journey: Journey, scenario: Scenario) -> Bool {
+  opaque
+
   hops_are_real = every index, hop in journey.hops {
     scenario.is_neighbor(journey.holder_after(index), hop.to)
       and scenario.faults.is_up(journey.holder_after(index), journey.send.at + index)
@@ -78,6 +80,8 @@ spec fn is_possible(journey: Journey, scenario: Scenario) -> Bool {
 }
 
 spec fn is_true_outcome(outcome: Outcome, journey: Journey, scenario: Scenario) -> Bool {
+  opaque
+
   if not scenario.faults.is_up(journey.holder(), journey.now()) {
     outcome is :holder_down
   } else if journey.holder() == journey.send.target {
@@ -98,7 +102,9 @@ fn is_due_before(a: Journey, b: Journey) -> Bool { (a.now(), a.number) < (b.now(
 fn advance(edit journey: Journey, edit network: Network) -> Outcome? {
   proved require is_scripted(journey, network.scenario), is_possible(journey, network.scenario)
   claim identical(network.scenario, old network.scenario)
-  claim is_possible(journey, network.scenario)
+  claim journey.number == old journey.number
+  claim is_scripted(journey, network.scenario) and is_possible(journey, network.scenario)
+  claim if result is none { journey.packet.hops_left < old journey.packet.hops_left }
   claim if result is some(outcome) { is_true_outcome(outcome, journey, network.scenario) }
 
   handling =

@@ -1,0 +1,41 @@
+// Why one pass over a radio's links finds the first turn and the farthest crossing.
+part of forwarding
+
+proof fn nothing_precedes(sweep: Sweep, ends: [Point], earlier: Point, first: Point) {
+  require sweep.start != sweep.center, earlier != sweep.center, first != sweep.center
+  require sweep.meets_before(earlier, first)
+  require every end in ends { end != sweep.center and not sweep.meets_before(end, first) }
+  claim every end in ends { not sweep.meets_before(end, earlier) } by {
+    if sweep.meets_before(end, earlier) { geometry.sweep_is_transitive(sweep, end, earlier, first) }
+  }
+}
+
+proof fn farther_exit_leads(
+  farther: Crossing,
+  best: Crossing,
+  here: Point,
+  ends: [Point],
+  target: Point,
+  walk: Walk,
+) {
+  claim if farther.is_beyond(best) and best.is_beyond(walk.entered_at) {
+    farther.is_beyond(walk.entered_at)
+  }
+
+  claim if farther.is_beyond(best) and has_no_exit_beyond(best, here, ends, target, walk) {
+    has_no_exit_beyond(farther, here, ends, target, walk)
+  }
+
+  geometry.beyond_is_transitive(farther, best, walk.entered_at)
+  prove every end in ends {
+    if exit_at(here, end, target, walk) is some(place)
+        and place.is_beyond(farther)
+        and farther.is_beyond(best) {
+      place.is_beyond(best)
+    }
+  } by {
+    if exit_at(here, end, target, walk) is some(place) {
+      geometry.beyond_is_transitive(place, farther, best)
+    }
+  }
+}

@@ -1,0 +1,82 @@
+// The rules of a boundary walk, as forwarding's claims state them. None of this runs.
+part of forwarding
+
+// Whether `to` is the first kept link counterclockwise from the direction of `after`.
+pub spec fn is_first_turn(here: Point, kept: [Point], after: Point, to: Point) -> Bool {
+  sweep = Sweep { center: here, start: after }
+  kept.has(to) and every end in kept { not sweep.meets_before(end, to) }
+}
+
+// A link is an exit from a walk's gap if it leads no closer, and crosses the line to the target
+// beyond where that entered the gap.
+pub spec fn exit_at(here: Point, end: Point, target: Point, walk: Walk) -> Crossing? {
+  place = try geometry.crossing(walk.stuck_at, target, here, end)
+  if place.is_beyond(walk.entered_at) and not is_closer(end, walk.stuck_at, target) {
+    place
+  } else {
+    none
+  }
+}
+
+// The walk takes the first turn after the link that it came by, unless its lap remembers that link.
+pub spec fn follows_boundary(here: Point, kept: [Point], walk: Walk, decision: Decision) -> Bool {
+  any to in kept {
+    link = Link { from: here, to }
+    is_first_turn(here, kept, walk.came_from, to)
+      and if link == walk.lap.first_link {
+        decision is :drop(:no_way_closer)
+      } else if link == walk.lap.checkpoint {
+        decision is :drop(:circling)
+      } else {
+        decision is :forward(chosen, next)
+          and chosen == to
+          and next.walk?.entered_at == walk.entered_at
+          and next.walk?.lap == walk.lap.extended(link, next.hops_left)
+      }
+  }
+}
+
+// The walk starts a new lap, on the first turn after the exit that's nearest the target.
+pub spec fn takes_farthest_exit(
+  here: Point,
+  kept: [Point],
+  target: Point,
+  walk: Walk,
+  decision: Decision,
+) -> Bool {
+  :forward(to, next) = decision else return false
+  moved = next.walk else return false
+  moved.lap == Lap.new(Link { from: here, to }, next.hops_left)
+    and has_no_exit_beyond(moved.entered_at, here, kept, target, walk)
+    and any end in kept {
+      exit_at(here, end, target, walk) == moved.entered_at and is_first_turn(here, kept, end, to)
+    }
+}
+
+pub spec fn has_no_exit_beyond(
+  limit: Crossing,
+  here: Point,
+  ends: [Point],
+  target: Point,
+  walk: Walk,
+) -> Bool {
+  every end in ends {
+    if exit_at(here, end, target, walk) is some(place) { not place.is_beyond(limit) }
+  }
+}
+
+spec fn is_farthest_exit(
+  found: Entrance?,
+  here: Point,
+  ends: [Point],
+  target: Point,
+  walk: Walk,
+) -> Bool {
+  if found is some(entrance) {
+    ends.has(entrance.toward)
+      and exit_at(here, entrance.toward, target, walk) == entrance.at
+      and has_no_exit_beyond(entrance.at, here, ends, target, walk)
+  } else {
+    every end in ends { exit_at(here, end, target, walk) is none }
+  }
+}
