@@ -46,6 +46,8 @@ pub fn Faults.is_up(self, radio: Point, now: Int) -> Bool {
   not spans.any(span => span.has(now))
 }
 
+pub spec fn Faults.ever_crashes(self, radio: Point) -> Bool { @outages.has(radio) }
+
 // When a radio that's up now last started.
 pub fn Faults.started_at(self, radio: Point, now: Int) -> Int {
   spans = @outages.get(radio) else return 0
@@ -67,6 +69,10 @@ pub fn Faults.crash_and_restart_ticks(self) -> List<Int> {
 
 pub fn Faults.is_beacon_lost(self, sender: Point, listener: Point, now: Int) -> Bool {
   @has_loss(sender, listener, now) or @has_loss(sender, none, now)
+}
+
+pub spec fn Faults.ever_loses_beacons(self, sender: Point, listener: Point) -> Bool {
+  @losses.has((sender, some(listener))) or @losses.has((sender, none))
 }
 
 fn Faults.has_loss(self, sender: Point, listener: Point?, now: Int) -> Bool {

@@ -18,6 +18,7 @@ pub type Network {
   claim every position, station in @stations { station.radio.position == position }
   claim covers(@coverage, @scenario)
   claim every _, station in @stations { knows_only_neighbors(station.radio, @scenario) }
+  claim every _, station in @stations { knows_dependable_neighbors(station.radio, @scenario) }
 
 spec fn covers(coverage: Coverage, scenario: Scenario) -> Bool {
   coverage.range == scenario.range
@@ -27,6 +28,12 @@ spec fn covers(coverage: Coverage, scenario: Scenario) -> Bool {
 spec fn knows_only_neighbors(listener: Radio, scenario: Scenario) -> Bool {
   every other: Point {
     if listener.knows(other) { scenario.is_neighbor(listener.position, other) }
+  }
+}
+
+spec fn knows_dependable_neighbors(listener: Radio, scenario: Scenario) -> Bool {
+  every other: Point {
+    if scenario.is_dependable(listener.position, other) { listener.knows(other) }
   }
 }
 
@@ -41,7 +48,7 @@ pub fn Network.new(scenario: Scenario) -> Network {
 // Has the radio at `here` handle a packet, or returns none if it's down. Calls have to come in the
 // order of time.
 pub fn Network.hand_to(edit self, here: Point, packet: Packet, now: Int) -> Handling? {
-  proved require packet.walk?.came_from != here
+  proved require packet.walk?.came_from != here, now >= 0
   claim identical(@scenario, old @scenario)
   claim (result is none) == not @scenario.faults.is_up(here, now)
   claim if result is some(handling) { handling.is_fair(here, packet) }
@@ -52,6 +59,12 @@ pub fn Network.hand_to(edit self, here: Point, packet: Packet, now: Int) -> Hand
   claim if result is some(handling) {
     every other in handling.silent {
       @scenario.is_neighbor(here, other) and not @scenario.faults.is_up(other, now)
+    }
+  }
+
+  claim if result is some(handling) {
+    every other: Point {
+      if @scenario.is_dependable(here, other) { handling.considers(other, here, packet) }
     }
   }
 
@@ -73,6 +86,9 @@ pub fn Network.hand_to(edit self, here: Point, packet: Packet, now: Int) -> Hand
 fn Station.catch_up(edit self, scenario: Scenario, coverage: Coverage, now: Int) {
   proved require covers(coverage, scenario), knows_only_neighbors(@radio, scenario)
   claim @radio.position == old @radio.position and knows_only_neighbors(@radio, scenario)
+  claim if now >= 0 and (old @next_round == 0 or knows_dependable_neighbors(old @radio, scenario)) {
+    knows_dependable_neighbors(@radio, scenario)
+  }
 
   latest = now / scenario.beacon_interval
   if latest < @next_round { return }

@@ -20,6 +20,14 @@ pub spec fn Scenario.is_neighbor(self, here: Point, other: Point) -> Bool {
   @names.has(other) and other != here and geometry.is_within(here, other, @range)
 }
 
+// Whether `other` is a neighbor that no fault in the script can hide from `here`.
+pub spec fn Scenario.is_dependable(self, here: Point, other: Point) -> Bool {
+  @is_neighbor(here, other)
+    and not @faults.ever_crashes(here)
+    and not @faults.ever_crashes(other)
+    and not @faults.ever_loses_beacons(other, here)
+}
+
 // The name of the radio at a position, or the coordinates if there's none.
 pub fn Scenario.name(self, position: Point) -> Text {
   @names.get(position) else "({position.x}, {position.y})"

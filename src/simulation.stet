@@ -1,5 +1,6 @@
 // Runs a scenario until every packet has ended.
 import ./forwarding
+import ./geometry { Point, is_closer }
 import ./journey { Journey, Outcome }
 import ./network { Network }
 import ./scenario { Scenario }
@@ -21,6 +22,7 @@ pub fn run(scenario: Scenario) -> List<Ending> {
   }
 
   claim every ending in result { is_possible(ending.journey, scenario) }
+  claim every ending in result { is_greedy(ending.journey, scenario) }
   claim every ending in result { is_true_outcome(ending.outcome, ending.journey, scenario) }
 
   var network = Network(scenario), pending = Heap<Journey>(), endings = List<Ending>()
@@ -41,6 +43,8 @@ pub fn run(scenario: Scenario) -> List<Ending> {
     invariant identical(network.scenario, scenario)
     invariant every journey in pending.items() { is_possible(journey, scenario) }
     invariant every ending in endings { is_possible(ending.journey, scenario) }
+    invariant every journey in pending.items() { is_greedy(journey, scenario) }
+    invariant every ending in endings { is_greedy(ending.journey, scenario) }
     invariant every ending in endings { is_true_outcome(ending.outcome, ending.journey, scenario) }
 
     invariant every number in 0..scenario.sends.size {
@@ -79,6 +83,25 @@ spec fn is_possible(journey: Journey, scenario: Scenario) -> Bool {
   }
 }
 
+// No hop outside a walk passes over a dependable neighbor that's a better choice, and no walk
+// starts where one is closer.
+spec fn is_greedy(journey: Journey, scenario: Scenario) -> Bool {
+  opaque
+
+  every index, hop in journey.hops {
+    from = journey.holder_after(index)
+    every other: Point {
+      if scenario.is_dependable(from, other) {
+        if hop.stuck_at is none {
+          forwarding.is_preferred(hop.to, other, journey.send.target)
+        } else if hop.stuck_at != journey.hops.get(index - 1)?.stuck_at {
+          not is_closer(other, from, journey.send.target)
+        }
+      }
+    }
+  }
+}
+
 spec fn is_true_outcome(outcome: Outcome, journey: Journey, scenario: Scenario) -> Bool {
   opaque
 
@@ -88,10 +111,11 @@ spec fn is_true_outcome(outcome: Outcome, journey: Journey, scenario: Scenario) 
     outcome is :delivered
   } else if journey.hops.size == scenario.hop_limit {
     outcome is :dropped(:out_of_hops)
-  } else if forwarding.is_free(journey.holder(), journey.packet) {
-    outcome is :dropped(:no_neighbors)
+  } else if outcome is :dropped(:no_neighbors) {
+    every other: Point { not scenario.is_dependable(journey.holder(), other) }
   } else {
-    outcome is :dropped(:no_neighbors | :no_way_closer | :circling)
+    outcome is :dropped(:no_way_closer | :circling)
+      and not forwarding.is_free(journey.holder(), journey.packet)
   }
 }
 
@@ -101,9 +125,11 @@ fn is_due_before(a: Journey, b: Journey) -> Bool { (a.now(), a.number) < (b.now(
 // Takes one hop, or else returns the outcome.
 fn advance(edit journey: Journey, edit network: Network) -> Outcome? {
   proved require is_scripted(journey, network.scenario), is_possible(journey, network.scenario)
+  proved require is_greedy(journey, network.scenario)
   claim identical(network.scenario, old network.scenario)
   claim journey.number == old journey.number
   claim is_scripted(journey, network.scenario) and is_possible(journey, network.scenario)
+  claim is_greedy(journey, network.scenario)
   claim if result is none { journey.packet.hops_left < old journey.packet.hops_left }
   claim if result is some(outcome) { is_true_outcome(outcome, journey, network.scenario) }
 
