@@ -95,7 +95,7 @@ pub spec fn is_fair_hop(here: Point, packet: Packet, to: Point, next: Packet) ->
   next.target == packet.target
     and next.hops_left == packet.hops_left - 1
     and to != here
-    and (next.walk is none or next.walk?.came_from == here)
+    and records_link(packet, Link { from: here, to }, next)
     and if not is_free(here, packet) {
       next.walk?.stuck_at == packet.walk?.stuck_at
     } else if next.walk is some(walk) {

@@ -1,6 +1,7 @@
 // The record of one packet's travels. The radios never see it.
 import ./forwarding { Failure, Packet }
 import ./geometry { Point, is_closer }
+import ./laps { Link }
 import ./radio { Handling }
 import ./scenario { Send }
 
@@ -43,6 +44,20 @@ pub type Journey {
     }
   }
 
+  // The links that a walk watches for are ones that it has really taken.
+  claim if @packet.walk is some(walk) {
+    has_walked(@send.source, @hops, walk.stuck_at, walk.lap.first_link)
+      and has_walked(@send.source, @hops, walk.stuck_at, walk.lap.checkpoint)
+  }
+
+spec fn has_walked(source: Point, hops: [Hop], stuck_at: Point, link: Link) -> Bool {
+  any i, hop in hops {
+    hop.stuck_at == stuck_at
+      and hop.to == link.to
+      and (hops.get(i - 1)?.to else source) == link.from
+  }
+}
+
 pub fn Journey.new(number: Int, send: Send, hop_limit: Size) -> Journey {
   Journey { number, send, hop_limit, packet: Packet { target: send.target, hops_left: hop_limit } }
 }
@@ -53,6 +68,13 @@ pub fn Journey.holder(self) -> Point { @hops.last()?.to else @send.source }
 // The radio that had the packet after this many hops.
 pub spec fn Journey.holder_after(self, hops: Int) -> Point {
   @hops.get(hops - 1)?.to else @send.source
+}
+
+// Whether the holder has already passed the packet on, earlier in the same walk.
+pub spec fn Journey.has_come_back(self) -> Bool {
+  any i, hop in @hops {
+    hop.stuck_at == @packet.walk?.stuck_at and @holder_after(i) == @holder()
+  }
 }
 
 // The tick at which the holder deals with the packet. Each hop takes one.

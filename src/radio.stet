@@ -21,7 +21,11 @@ pub spec fn Handling.is_fair(self, here: Point, packet: Packet) -> Bool {
     :drop(:out_of_hops) => here != packet.target and packet.hops_left == 0
     :drop(:no_neighbors) => here != packet.target and packet.hops_left > 0
     :drop(:no_way_closer | :circling) => {
-      here != packet.target and packet.hops_left > 0 and not forwarding.is_free(here, packet)
+      here != packet.target
+        and packet.hops_left > 0
+        and not forwarding.is_free(here, packet)
+        and packet.walk is some(walk)
+        and (walk.lap.first_link.from == here or walk.lap.checkpoint.from == here)
     }
   }
 }

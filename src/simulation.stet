@@ -116,6 +116,7 @@ spec fn is_true_outcome(outcome: Outcome, journey: Journey, scenario: Scenario) 
   } else {
     outcome is :dropped(:no_way_closer | :circling)
       and not forwarding.is_free(journey.holder(), journey.packet)
+      and journey.has_come_back()
   }
 }
 

@@ -1,6 +1,18 @@
 // The rules of a boundary walk, as forwarding's claims state them. None of this runs.
 part of forwarding
 
+// After a hop, a walk knows where it came from. Its lap has either just begun, or gained that link.
+pub spec fn records_link(before: Packet, link: Link, after: Packet) -> Bool {
+  walk = after.walk else return true
+  lap = walk.lap
+  is_new = lap.first_link == link and lap.checkpoint == link
+  goes_on = before.walk is some(was)
+    and walk.stuck_at == was.stuck_at
+    and lap.first_link == was.lap.first_link
+    and (lap.checkpoint == link or lap.checkpoint == was.lap.checkpoint)
+  walk.came_from == link.from and (is_new or goes_on)
+}
+
 // Whether `to` is the first kept link counterclockwise from the direction of `after`.
 pub spec fn is_first_turn(here: Point, kept: [Point], after: Point, to: Point) -> Bool {
   sweep = Sweep { center: here, start: after }

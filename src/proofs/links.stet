@@ -47,3 +47,29 @@ pub proof fn radio_in_line_blocks(a: Point, middle: Point, b: Point) {
   require min(a.x, b.x) <= middle.x <= max(a.x, b.x), min(a.y, b.y) <= middle.y <= max(a.y, b.y)
   claim blocks(middle, a, b)
 }
+
+// If a link cuts the line from a radio to a target, and neither of its ends is closer to the
+// target, then that radio stands in its circle.
+pub proof fn fence_is_blocked(start: Point, target: Point, a: Point, b: Point) {
+  require geometry.crossing(start, target, a, b) is not none
+  require not geometry.is_closer(a, start, target), not geometry.is_closer(b, start, target)
+  claim blocks(start, a, b)
+
+  // From start, right * a + left * b is behind * target. These are its dot products with a and b.
+  spec left = cross(start, target, a)
+  spec right = -cross(start, target, b)
+  spec behind = -cross(a, b, start)
+  prove right * dot(start, a, a) + left * dot(start, a, b) == behind * dot(start, a, target)
+  prove left * dot(start, b, b) + right * dot(start, a, b) == behind * dot(start, b, target)
+  prove behind < left + right
+  if dot(start, a, b) > 0 {
+    under_half(right, dot(start, a, a), left, dot(start, a, b), behind, dot(start, a, target))
+    under_half(left, dot(start, b, b), right, dot(start, a, b), behind, dot(start, b, target))
+  }
+}
+
+proof fn under_half(share: Int, square: Int, rest: Int, product: Int, whole: Int, along: Int) {
+  require share * square + rest * product == whole * along
+  require rest > 0, product > 0, whole > 0, square >= 0, 2 * along <= square
+  claim 2 * share < whole
+}
