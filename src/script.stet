@@ -23,8 +23,15 @@ type Reader {
   positions: Map<Text, Point> = Map(),
   settings_seen: Set<Keyword> = Set(),
 }
+  claim every _, position in @positions { @scenario.names.has(position) }
+  claim every send in @scenario.sends { @scenario.names.has(send.source) }
 
 pub fn parse(script: Str) -> Scenario {
+  // Every packet starts at a radio that's on the map.
+  claim if succeeds {
+    every send in result.sends { result.names.has(send.source) }
+  }
+
   // This range is a placeholder, since a script that doesn't replace it is refused.
   var reader = Reader { scenario: Scenario { names: Map(), range: 1 } }
 
