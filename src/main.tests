@@ -140,6 +140,27 @@ test "a walk that circles" with scenarios {
   )
 }
 
+test "every number at its limit" with scenarios {
+  expect_report(
+    """
+      range 9223372036854775807
+      beacons every 1000000000000000000
+      hops {Size.largest()}
+      radio A -1000000000 -1000000000
+      radio B 1000000000 1000000000
+      crash A from 1 until 1000000000000000000
+      send A to B at 1000000000000000000
+      """,
+    """
+      packet 1: A to B, sent at tick 1000000000000000000
+        path: A B
+        delivered at tick 1000000000000000001 after 1 hop
+
+      1 packet: 1 delivered, 0 failed
+      """,
+  )
+}
+
 test "each exit code" with scenarios {
   scenarios.run(
     main,

@@ -47,6 +47,7 @@ test "a mistake is explained, with its line" {
   expect complaint("send A to Z at 0") == "there's no radio named Z"
   expect complaint("crash A from") == "expected crash NAME from TICK [until TICK]"
   expect complaint("crash A from 3 until 3") == "until has to be later than from"
+  expect complaint("lose A from 3 until 2") == "until has to be later than from"
   expect complaint("lose A to A from 0") == "a radio doesn't listen to its own beacons"
 }
 
@@ -56,9 +57,21 @@ test "a number has to be whole and in range" {
     == "a coordinate has to be a whole number from -1000000000 to 1000000000, not 1000000001"
   expect complaint("radio B 0 1.5").ends_with("not 1.5")
   expect complaint("send A to A at -1").starts_with("a tick has to be")
+  expect complaint("send A to A at 1000000000000000001").starts_with("a tick has to be")
   expect complaint("beacons every 0").starts_with("the interval has to be")
   expect complaint("hops -1").starts_with("the hop limit has to be")
+  expect complaint("hops 9223372036854775807").starts_with("the hop limit has to be")
   expect parse("range 0") fails Mistake { line: 1, .. }
 }
 
 test "the range has no default" { expect parse("radio A 0 0") fails Mistake { line: none, .. } }
+
+test "the other settings have defaults" {
+  parsed = parse("range 1")
+  expect (parsed.beacon_interval, parsed.hop_limit) == (10, 255)
+}
+
+test "no setting can be given twice" {
+  line = each("range 1", "beacons every 1", "hops 1")
+  expect parse("{line}\n{line}") fails Mistake { line: 2, .. }
+}

@@ -29,5 +29,8 @@ expect_text err "isn't UTF-8"
 expect_exit 2 "$PROGRAM" missing
 expect_text err 'no such file or folder'
 
+expect_exit 3 sh -c '"$PROGRAM" "$1" > /dev/full' sh "$samples/lake.txt"
+expect_text err 'output was lost'
+
 expect_exit 0 "$PROGRAM" --help
 expect_text out usage
