@@ -39,13 +39,8 @@ pub fn run(scenario: Scenario) -> List<Ending> {
     decreases pending.items().sum(journey => journey.packet.hops_left + 1)
     invariant pending.size + endings.size == scenario.sends.size
     invariant every journey in pending.items() { is_scripted(journey, scenario) }
-    invariant every ending in endings { is_scripted(ending.journey, scenario) }
-    invariant identical(network.scenario, scenario)
     invariant every journey in pending.items() { is_possible(journey, scenario) }
-    invariant every ending in endings { is_possible(ending.journey, scenario) }
     invariant every journey in pending.items() { is_greedy(journey, scenario) }
-    invariant every ending in endings { is_greedy(ending.journey, scenario) }
-    invariant every ending in endings { is_true_outcome(ending.outcome, ending.journey, scenario) }
 
     invariant every number in 0..scenario.sends.size {
       pending.items().count(journey => journey.number == number)

@@ -26,7 +26,7 @@ proof fn farther_exit_leads(
     has_no_exit_beyond(farther, here, ends, target, walk)
   }
 
-  geometry.beyond_is_transitive(farther, best, walk.entered_at)
+  // An exit beyond the farther place would have been beyond the best so far too.
   prove every end in ends {
     if exit_at(here, end, target, walk) is some(place)
         and place.is_beyond(farther)

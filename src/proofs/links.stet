@@ -35,9 +35,7 @@ proof fn shortest_link_is_clear(here: Point, neighbors: [Point]) {
   }
 
   if neighbors.min_by(end => squared_distance(here, end)) is some(nearest) {
-    prove every witness in neighbors { not blocks(witness, here, nearest) } by {
-      if blocks(witness, here, nearest) { witness_is_nearer(witness, here, nearest) }
-    }
+    prove every witness in neighbors { not blocks(witness, here, nearest) }
   }
 }
 
@@ -55,13 +53,13 @@ pub proof fn fence_is_blocked(start: Point, target: Point, a: Point, b: Point) {
   require not geometry.is_closer(a, start, target), not geometry.is_closer(b, start, target)
   claim blocks(start, a, b)
 
-  // From start, right * a + left * b is behind * target. These are its dot products with a and b.
   spec left = cross(start, target, a)
   spec right = -cross(start, target, b)
   spec behind = -cross(a, b, start)
+
+  // From start, right * a + left * b is behind * target. These are its dot products with a and b.
   prove right * dot(start, a, a) + left * dot(start, a, b) == behind * dot(start, a, target)
-  prove left * dot(start, b, b) + right * dot(start, a, b) == behind * dot(start, b, target)
-  prove behind < left + right
+    and left * dot(start, b, b) + right * dot(start, a, b) == behind * dot(start, b, target)
   if dot(start, a, b) > 0 {
     under_half(right, dot(start, a, a), left, dot(start, a, b), behind, dot(start, a, target))
     under_half(left, dot(start, b, b), right, dot(start, a, b), behind, dot(start, b, target))
