@@ -16,6 +16,8 @@
 5. A radio decides from its own position, its neighbors' and the packet, and from nothing else.
 6. When every radio knows its true neighbors, a packet with enough hops gets to any radio that a
    chain of links leads to.
+7. A packet is only passed between radios that are on the map, up and in range of each other.
+8. The reason that's given for a failure is true.
 
 ## Other rules
 - Of two neighbors that are equally near the destination, the one with the smaller x gets the packet,
