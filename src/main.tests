@@ -161,6 +161,14 @@ test "every number at its limit" with scenarios {
   )
 }
 
+test "a count of a thousand is printed as plain digits, like every other number" with scenarios {
+  scenarios.run(main, autostart: false, () => {
+    input = "range 1\nradio A 0 0\n{"send A to A at 0\n".repeat(1000)}"
+    expect run_command("", input: input).stdout.lines().last()
+      == "1000 packets: 1000 delivered, 0 failed"
+  })
+}
+
 test "each exit code" with scenarios {
   scenarios.run(
     main,
