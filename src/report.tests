@@ -1,5 +1,6 @@
 import graph
-import ./maps { in_range, squared_gap }
+import ./maps { at, in_range, squared_gap }
+import ./scenario { Send }
 import ./script
 import ./worlds { Kind, Trip, World, name }
 
@@ -89,10 +90,22 @@ fn expected_text(world: World) -> Text {
   out + "{trips.size} packets: {trips.size - failed} delivered, {failed} failed\n"
 }
 
+fn expect_model_report(world: World) {
+  parsed = script.parse(world.script())
+  expect text(parsed, simulation.run(parsed)) == expected_text(world)
+}
+
 test "the whole report is the one that the model gives" (seed: u32) {
-  for kind in Kind.all {
-    world = worlds.draw(kind, seed)
-    parsed = script.parse(world.script())
-    expect text(parsed, simulation.run(parsed)) == expected_text(world)
+  for kind in Kind.all { expect_model_report(worlds.draw(kind, seed)) }
+}
+
+test "the report matches the model when every kind of number in it is over 999" {
+  (shore, island) = (at(0, 0), at(5000, 5000))
+  var sends: List<Send> = [Send { source: shore, target: at(-1000, -1000), at: 0 }]
+  for target in [shore, island] {
+    sends.grow_by(1000, Send { source: island, target, at: 1000 })
   }
+
+  radios = List.filled_by(501, x => at(x, 0)) + [island]
+  expect_model_report(World { radios, range: 1, interval: 5000, hop_limit: 5000, sends })
 }
