@@ -24,10 +24,13 @@ pub fn text(scenario: Scenario, endings: [Ending]) -> Text {
 }
 
 fn totals(endings: [Ending]) -> Text {
-  packets = endings.size.with_noun("packet", "packets")
+  packets = counted(endings.size, "packet")
   delivered = endings.count(ending => ending.outcome is :delivered)
   "{packets}: {delivered} delivered, {endings.size - delivered} failed\n"
 }
+
+// Unlike with_noun, this adds no commas, so that it matches the report's other numbers.
+fn counted(count: Int, noun: Str) -> Text { "{count} {noun}{if count == 1 { "" } else { "s" }}" }
 
 fn paragraph(scenario: Scenario, ending: Ending) -> Text {
   journey = ending.journey
@@ -48,7 +51,7 @@ fn paragraph(scenario: Scenario, ending: Ending) -> Text {
     out.add("  no answer: {sender} tried {neighbor} at tick {silence.at}\n")
   }
 
-  time = "at tick {journey.now()} after {journey.hops.size.with_noun("hop", "hops")}"
+  time = "at tick {journey.now()} after {counted(journey.hops.size, "hop")}"
   if failure_reason(ending.outcome, scenario.name(journey.holder())) is some(reason) {
     out + "  failed {time}: {reason}\n"
   } else {
