@@ -1,0 +1,19 @@
+#!/bin/sh
+# Runs long scripts of awkward shapes. Each needs less than a second, unless the work grows much
+# faster than the script.
+set -eux
+
+# Runs the file named script, with 10 s of processor time, and checks the totals.
+expect_totals() {
+  (ulimit -t 10; "$PROGRAM" script > out)
+  test "$(tail -n 1 out)" = "$1"
+}
+
+# B sleeps for half of every 20 ticks, and gets a packet each time that it wakes.
+awk 'BEGIN {
+  print "range 1\nradio A 0 0\nradio B 1 0"
+  for (t = 0; t < 3000000; t += 20) {
+    printf "send A to B at %d\ncrash B from %d until %d\n", t, t + 10, t + 20
+  }
+}' > script
+expect_totals "150000 packets: 150000 delivered, 0 failed"
