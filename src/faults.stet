@@ -1,70 +1,69 @@
 // When radios are down, and which beacons are lost. A radio is known by its position.
 import ./geometry { Point }
+import ./schedule { Schedule, Span }
 
-// Time is counted in ticks from 0. The limit leaves room to add any hop limit.
-pub const max_tick = 1_000_000_000_000_000_000
-pub type Tick = Int where 0 <= it <= max_tick
+pub data Crash { radio: Point, span: Span }
 
-// It includes `from` but not `until`, and without `until` it never ends.
-pub data Span { from: Tick, until: Tick? = none }
+// With no listener, nobody hears the sender.
+pub data Loss { sender: Point, listener: Point? = none, span: Span }
 
-fn Span.has(self, now: Int) -> Bool { @from <= now and not @has_ended(now) }
-fn Span.has_ended(self, now: Int) -> Bool { @until is some(end) and end <= now }
+pub type Faults { outages: Map<Point, Schedule>, losses: Map<(Point, Point?), Schedule> }
 
-pub type Faults {
-  outages: Map<Point, List<Span>>,
-  // By sender and listener, where none is every listener.
-  losses: Map<(Point, Point?), List<Span>>,
-}
-
-pub fn Faults.new() -> Faults {
+pub fn Faults.new(crashes: [Crash], losses: [Loss]) -> Faults {
+  // Each fault hits just the radios that it names, for just its span.
   claim every radio: Point {
-    every now: Int { result.is_up(radio, now) }
-  }
-
-  Faults { outages: Map(), losses: Map() }
-}
-
-pub fn Faults.crash(edit self, radio: Point, span: Span) {
-  // It takes that radio down for just that span, whatever other crashes there are.
-  claim every other: Point {
     every now: Int {
-      is_hit = other == radio and span.from <= now and not (span.until is some(end) and end <= now)
-      @is_up(other, now) == ((old self).is_up(other, now) and not is_hit)
+      result.is_up(radio, now)
+        == not any crash in crashes { crash.radio == radio and crash.span.has(now) }
     }
   }
 
-  @outages.get_or_insert(radio, []).push(span)
+  Faults {
+    outages: schedules(crashes.map(crash => (crash.radio, crash.span))),
+    losses: schedules(losses.map(loss => ((loss.sender, loss.listener), loss.span))),
+  }
 }
 
-pub fn Faults.lose_beacons(edit self, sender: Point, listener: Point?, span: Span) {
-  @losses.get_or_insert((sender, listener), []).push(span)
+fn schedules<K: Key + Copy>(spans: [(K, Span)]) -> Map<K, Schedule> {
+  claim every key: K {
+    result.has(key) == any entry in spans { entry.0 == key }
+  }
+
+  claim every key, times in result { is_schedule_for(times, key, spans) }
+
+  var found = Map<K, Schedule>()
+  for key, group in spans.group_by(entry => entry.0) {
+    invariant every done, times in found { is_schedule_for(times, done, spans) }
+
+    times = Schedule(group.map(entry => entry.1))
+    prove group == spans.filter(entry => entry.0 == key)
+    prove is_schedule_for(times, key, spans)
+    found[key] = times
+  }
+
+  found
+}
+
+spec fn is_schedule_for<K: Exact>(times: Schedule, key: K, spans: [(K, Span)]) -> Bool {
+  every now: Int {
+    times.has(now) == any entry in spans { identical(entry.0, key) and entry.1.has(now) }
+  }
 }
 
 pub fn Faults.is_up(self, radio: Point, now: Int) -> Bool {
-  spans = @outages.get(radio) else return true
-  not spans.any(span => span.has(now))
+  not (@outages.get(radio) is some(down) and down.has(now))
 }
 
 pub spec fn Faults.ever_crashes(self, radio: Point) -> Bool { @outages.has(radio) }
 
 // When a radio that's up now last started.
 pub fn Faults.started_at(self, radio: Point, now: Int) -> Int {
-  spans = @outages.get(radio) else return 0
-  spans.filter(span => span.has_ended(now)).filter_map(span => span.until).max() else 0
+  @outages.get(radio)?.last_end(now) else 0
 }
 
 // In rising order.
 pub fn Faults.crash_and_restart_ticks(self) -> List<Int> {
-  var ticks = List<Int>()
-  for _, spans in @outages {
-    for span in spans {
-      ticks.push(span.from)
-      if span.until is some(end) { ticks.push(end) }
-    }
-  }
-
-  ticks.sorted()
+  @outages.values().flat_map(down => down.ticks()).sorted()
 }
 
 pub fn Faults.is_beacon_lost(self, sender: Point, listener: Point, now: Int) -> Bool {
@@ -76,6 +75,5 @@ pub spec fn Faults.ever_loses_beacons(self, sender: Point, listener: Point) -> B
 }
 
 fn Faults.has_loss(self, sender: Point, listener: Point?, now: Int) -> Bool {
-  spans = @losses.get((sender, listener)) else return false
-  spans.any(span => span.has(now))
+  @losses.get((sender, listener)) is some(lost) and lost.has(now)
 }

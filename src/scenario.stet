@@ -1,6 +1,7 @@
 // Everything that a run is given.
-import ./faults { Faults, Tick }
+import ./faults { Faults }
 import ./geometry { Point }
+import ./schedule { Tick }
 
 pub type Positive = Int where it >= 1
 
@@ -9,7 +10,7 @@ pub data Scenario {
   range: Positive,
   beacon_interval: Positive = 10,
   hop_limit: Size = 255,
-  faults: Faults = Faults.new(),
+  faults: Faults = Faults.new([], []),
   sends: List<Send> = [],
 }
 

@@ -1,7 +1,8 @@
 // Reads a scenario from a script, in which each line is a few words. README.md lists them.
-import ./faults { Span, Tick }
+import ./faults { Crash, Faults, Loss }
 import ./geometry { Coordinate, Point }
 import ./scenario { Positive, Scenario, Send }
+import ./schedule { Span, Tick, max_tick }
 
 // The line is none if the mistake is something that the whole script lacks.
 pub data Mistake { line: Int?, message: Text }
@@ -22,6 +23,8 @@ type Reader {
   scenario: Scenario,
   positions: Map<Text, Point> = Map(),
   settings_seen: Set<Keyword> = Set(),
+  crashes: List<Crash> = [],
+  losses: List<Loss> = [],
 }
   claim every _, position in @positions { @scenario.names.has(position) }
   claim every send in @scenario.sends { @scenario.names.has(send.source) }
@@ -48,6 +51,7 @@ pub fn parse(script: Str) -> Scenario {
     fail Mistake { line: none, message: "the script needs a line such as: range 10" }
   }
 
+  reader.scenario.faults = Faults(reader.crashes, reader.losses)
   reader.scenario
 }
 
@@ -65,22 +69,28 @@ fn Reader.read_line(edit self, words: [Str]) {
   match words {
     ["range", distance] => @scenario.range = number(distance, "the range", 1, Int.max_value())
     ["beacons", "every", ticks] => {
-      @scenario.beacon_interval = number(ticks, "the interval", 1, faults.max_tick)
+      @scenario.beacon_interval = number(ticks, "the interval", 1, max_tick)
     }
     ["hops", limit] => @scenario.hop_limit = number(limit, "the hop limit", 0, Size.largest())
     ["radio", name, x, y] => @place(name, point(x, y))
     ["send", source, "to", target, "at", at] => @send(source, @find(target), at)
     ["send", source, "to", x, y, "at", at] => @send(source, point(x, y), at)
-    ["crash", name, "from", ..] => @scenario.faults.crash(@find(name), span(words[3..], keyword))
+    ["crash", name, "from", ..] => {
+      @crashes.push(Crash { radio: @find(name), span: span(words[3..], keyword) })
+    }
     ["lose", sender, "from", ..] => {
-      @scenario.faults.lose_beacons(@find(sender), none, span(words[3..], keyword))
+      @losses.push(Loss { sender: @find(sender), span: span(words[3..], keyword) })
     }
     ["lose", sender, "to", listener, "from", ..] => {
       if sender == listener {
         fail BadLine { message: "a radio doesn't listen to its own beacons" }
       }
 
-      @scenario.faults.lose_beacons(@find(sender), @find(listener), span(words[5..], keyword))
+      @losses.push(Loss {
+        sender: @find(sender),
+        listener: @find(listener),
+        span: span(words[5..], keyword),
+      })
     }
     else => fail misused(keyword)
   }
@@ -130,7 +140,7 @@ fn coordinate(word: Str) -> Coordinate {
   number(word, "a coordinate", -geometry.max_coordinate, geometry.max_coordinate)
 }
 
-fn tick(word: Str) -> Tick { number(word, "a tick", 0, faults.max_tick) }
+fn tick(word: Str) -> Tick { number(word, "a tick", 0, max_tick) }
 
 fn number(word: Str, what: Str, low: Int, high: Int) -> Int {
   claim if succeeds { low <= result <= high }

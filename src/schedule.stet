@@ -1,0 +1,46 @@
+// When one fault applies, given spans of ticks that may overlap and come in any order.
+part proofs/schedule
+
+// Time is counted in ticks from 0. The limit leaves room to add any hop limit.
+pub const max_tick = 1_000_000_000_000_000_000
+pub type Tick = Int where 0 <= it <= max_tick
+
+// It includes `from` but not `until`, and without `until` it never ends.
+pub data Span { from: Tick, until: Tick? = none } where not (until is some(end) and end <= from)
+
+pub spec fn Span.has(self, now: Int) -> Bool { @from <= now and not @has_ended(now) }
+pub spec fn Span.has_ended(self, now: Int) -> Bool { @until is some(end) and end <= now }
+
+pub type Schedule { starts: List<Tick>, ends: List<Tick> }
+  claim @starts.is_sorted() and @ends.is_sorted()
+
+pub fn Schedule.new(spans: [Span]) -> Schedule {
+  claim every now: Int {
+    result.has(now) == any span in spans { span.has(now) }
+  } by {
+    open_spans_are_counted(spans, now)
+    order_is_ignored(result.starts, spans.map(span => span.from), now)
+    order_is_ignored(result.ends, spans.filter_map(span => span.until), now)
+    count_range(spans, span => span.has(now))
+  }
+
+  Schedule {
+    starts: spans.map(span => span.from).sorted(),
+    ends: spans.filter_map(span => span.until).sorted(),
+  }
+}
+
+// A tick is in some span if more of them have started than have ended.
+pub fn Schedule.has(self, now: Int) -> Bool { count_up_to(@starts, now) > count_up_to(@ends, now) }
+
+// The latest tick at which a span has ended.
+pub fn Schedule.last_end(self, now: Int) -> Tick? { @ends.get(count_up_to(@ends, now) - 1) }
+
+pub fn Schedule.ticks(self) -> List<Tick> { @starts + @ends }
+
+fn count_up_to(ticks: [Tick], now: Int) -> Int {
+  proved require ticks.is_sorted()
+  claim result == ticks.count(tick => tick <= now)
+
+  ticks.partition_point(tick => tick <= now)
+}
