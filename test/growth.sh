@@ -17,3 +17,11 @@ awk 'BEGIN {
   }
 }' > script
 expect_totals "150000 packets: 150000 delivered, 0 failed"
+
+# Every radio in a row is in range of S, and crashes. S tries each in turn.
+awk 'BEGIN {
+  print "range 6000\nradio S 0 0\nsend S to 5 0 at 1"
+  for (x = 6000; x > 0; x--) printf "radio r%d %d 0\ncrash r%d from 1\n", x, -x, x
+}' > script
+expect_totals "1 packet: 0 delivered, 1 failed"
+test "$(grep -c '^  no answer: ' out)" = 6000
