@@ -1,6 +1,8 @@
 // A run's time has to keep in step with its script's length, whatever the script has a lot of.
 import random
 import tasks
+import ./geometry { Point }
+import ./maps { at }
 import ./report
 import ./script
 import ./simulation
@@ -43,4 +45,27 @@ test "many faults of any kind on one radio, in any order, don't slow each packet
 
   expect totals_in_time(arranged(lines, each(Order.all)))
     == "10000 packets: 10000 delivered, 0 failed"
+}
+
+type Layout = row | field | two_fields | scattered
+
+// None of these is at (0, 0), or east of it.
+fn laid_out(layout: Layout, count: Size) -> List<Point> {
+  var rng = random.new(3)
+  List.filled_by(count, i => match layout {
+    :row => at(-1 - i, 0)
+    :field => at(-1 - i / 100, i % 100)
+    :two_fields => at(-1 - i / 100, i % 100 + if i % 2 == 0 { 500 } else { -5000 })
+    :scattered => at(-1 - i, rng.between(-count, count))
+  })
+}
+
+test "a walk's decisions are quick among many neighbors, wherever they stand" {
+  var lines: List<Text> = ["range 1000000", "hops 10", "radio S 0 0", "send S to 1 0 at 1"]
+  for i, radio in laid_out(each(Layout.all), 20_000) {
+    lines.push("radio r{i} {radio.x} {radio.y}")
+    if i < 20 { lines.push("crash r{i} from 1") }
+  }
+
+  expect totals_in_time(arranged(lines, each(Order.all))) == "1 packet: 0 delivered, 1 failed"
 }
