@@ -32,5 +32,23 @@ pub fn kept(here: Point, neighbors: [Point]) -> List<Point> {
   claim result.is_empty() == neighbors.is_empty()
 
   proof shortest_link_is_clear(here, neighbors)
-  neighbors.filter(end => not neighbors.any(witness => blocks(witness, here, end)))
+
+  // A near neighbor blocks most links on its side, so few are tested against the whole table.
+  var undecided = copy neighbors, found = List<Point>()
+  loop {
+    decreases undecided.size
+    invariant every end in undecided { neighbors.has(end) }
+    invariant every end in found { neighbors.has(end) and is_clear(here, end, neighbors) }
+    invariant every end in neighbors {
+      if is_clear(here, end, neighbors) { found.has(end) or undecided.has(end) }
+    }
+
+    nearest = undecided.min_by(end => squared_distance(here, end)) else return found
+    if is_clear(here, nearest, neighbors) { found.push(nearest) }
+    undecided.retain(end => end != nearest and not blocks(nearest, here, end))
+  }
+}
+
+fn is_clear(a: Point, b: Point, witnesses: [Point]) -> Bool {
+  not witnesses.any(witness => blocks(witness, a, b))
 }
