@@ -25,3 +25,15 @@ awk 'BEGIN {
 }' > script
 expect_totals "1 packet: 0 delivered, 1 failed"
 test "$(grep -c '^  no answer: ' out)" = 6000
+
+# The batteries of 100,000 radios run out one by one, while packets fail to cross a river.
+awk 'BEGIN {
+  print "range 1\nhops 3\nradio A 0 -1\nradio B 400 -1"
+  for (x = 0; x <= 400; x++) for (y = 0; y < 250 && x != 200; y++) {
+    printf "radio r%d_%d %d %d\ncrash r%d_%d from %d\n", x, y, x, y, x, y, ++n * 7919 % 100000
+  }
+
+  for (t = 0; t < 100000; t += 10) printf "send A to B at %d\n", t
+}' > script
+expect_totals "10000 packets: 0 delivered, 10000 failed"
+test "$(grep -c '^  on the map: no chain ' out)" = 10000
