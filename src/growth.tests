@@ -69,3 +69,15 @@ test "a walk's decisions are quick among many neighbors, wherever they stand" {
 
   expect totals_in_time(arranged(lines, each(Order.all))) == "1 packet: 0 delivered, 1 failed"
 }
+
+test "failures between crashes are explained quickly, on sparse and dense maps" {
+  (range, restarts) = (each(1, 10, 1_000_000), each(false, true))
+  var lines: List<Text> = ["range {range}", "hops 0", "radio A 0 0", "radio B 0 99"]
+  for i, radio in laid_out(each(Layout.all), 10_000) {
+    lines.push("radio r{i} {radio.x} {radio.y}")
+    lines.push("crash r{i} from {i}{if restarts { " until {i + 100}" } else { "" }}")
+    lines.push("send A to B at {i}")
+  }
+
+  expect totals_in_time(arranged(lines, :shuffled)) == "10000 packets: 0 delivered, 10000 failed"
+}
