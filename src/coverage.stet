@@ -61,22 +61,7 @@ pub fn Coverage.around(self, here: Point) -> List<Point> {
   found
 }
 
-// Takes the radios in range of `here` off the map, including any at `here`, and returns them.
-pub fn Coverage.remove_around(edit self, here: Point) -> List<Point> {
-  var removed = List<Point>()
-  for square in squares_near(here, @range) {
-    edit radios = @squares.get(square) else continue
-    radios.retain(radio => {
-      is_near = is_in_range(here, radio, @range)
-      if is_near { removed.push(radio) }
-      not is_near
-    })
-  }
-
-  removed
-}
-
-fn is_in_range(a: Point, b: Point, range: Positive) -> Bool {
+pub fn is_in_range(a: Point, b: Point, range: Positive) -> Bool {
   squared_distance(a, b) <= i128(range) * range
 }
 

@@ -61,9 +61,9 @@ pub fn Faults.started_at(self, radio: Point, now: Int) -> Int {
   @outages.get(radio)?.last_end(now) else 0
 }
 
-// In rising order.
-pub fn Faults.crash_and_restart_ticks(self) -> List<Int> {
-  @outages.values().flat_map(down => down.ticks()).sorted()
+// Whether no crash of this radio starts or ends after `first`, up to and including `last`.
+pub fn Faults.is_steady(self, radio: Point, first: Int, last: Int) -> Bool {
+  @outages.get(radio)?.is_steady(first, last) else true
 }
 
 pub fn Faults.is_beacon_lost(self, sender: Point, listener: Point, now: Int) -> Bool {

@@ -3,24 +3,30 @@ import ./geometry { Point, is_closer, squared_distance }
 import ./journey { Hop, Journey, Outcome }
 import ./scenario { Scenario }
 import ./simulation { Ending }
-import ./survey { Finding, Survey }
+import ./survey { Finding, Question }
 
 // A paragraph for each packet, in the script's order, and then the totals.
 pub fn text(scenario: Scenario, endings: [Ending]) -> Text {
-  // The endings come in the order of time, which suits the survey.
-  var survey = Survey(scenario), paragraphs: List<Text> = List.filled(endings.size, "")
+  findings = survey.findings(scenario, endings.filter_map(question_about))
+  var paragraphs: List<Text> = List.filled(endings.size, "")
   for ending in endings {
     journey = ending.journey
     var lines = paragraph(scenario, ending)
-    if ending.outcome is :dropped(_) {
-      finding = survey.look(journey.holder(), journey.send.target, journey.now())
-      lines.add("  on the map: {explain(scenario, finding, journey)}\n")
+    if question_about(ending) is some(question) {
+      lines.add("  on the map: {explain(scenario, findings[question], question)}\n")
     }
 
     paragraphs[journey.number] = lines + "\n"
   }
 
   paragraphs.join("") + totals(endings)
+}
+
+// The report says whether there was a route only for a packet that a radio dropped.
+fn question_about(ending: Ending) -> Question? {
+  if ending.outcome is not :dropped(_) { return none }
+  journey = ending.journey
+  Question { from: journey.holder(), target: journey.send.target, at: journey.now() }
 }
 
 fn totals(endings: [Ending]) -> Text {
@@ -94,8 +100,8 @@ fn failure_reason(outcome: Outcome, holder: Str) -> Text? {
   }
 }
 
-fn explain(scenario: Scenario, finding: Finding, journey: Journey) -> Text {
-  (holder, target) = (scenario.name(journey.holder()), scenario.name(journey.send.target))
+fn explain(scenario: Scenario, finding: Finding, question: Question) -> Text {
+  (holder, target) = (scenario.name(question.from), scenario.name(question.target))
   match finding {
     :nobody_there => "no radio stands at {target}"
     :target_down => "{target} was down"

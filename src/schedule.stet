@@ -36,7 +36,11 @@ pub fn Schedule.has(self, now: Int) -> Bool { count_up_to(@starts, now) > count_
 // The latest tick at which a span has ended.
 pub fn Schedule.last_end(self, now: Int) -> Tick? { @ends.get(count_up_to(@ends, now) - 1) }
 
-pub fn Schedule.ticks(self) -> List<Tick> { @starts + @ends }
+// Whether no span starts or ends after `first`, up to and including `last`.
+pub fn Schedule.is_steady(self, first: Int, last: Int) -> Bool {
+  count_up_to(@starts, first) == count_up_to(@starts, last)
+    and count_up_to(@ends, first) == count_up_to(@ends, last)
+}
 
 fn count_up_to(ticks: [Tick], now: Int) -> Int {
   proved require ticks.is_sorted()

@@ -1,48 +1,53 @@
-// Looks at the whole map, as no radio can, to say whether a failed packet had a route.
-import ./coverage { Coverage }
+// Looks at the whole map, as no radio can, to say whether failed packets had a route.
 import ./geometry { Point }
+import ./islands { Islands }
 import ./scenario { Scenario }
+
+// `from` has to be a radio that's up at that tick.
+pub data Question { from: Point, target: Point, at: Int }
 
 pub type Finding = nobody_there | target_down | cut_off | route_exists
 
-// Radios that a chain of links joins are on the same island, which is known by one of them. The
-// islands are kept until the next crash or restart.
-pub type Survey {
-  scenario: read Scenario,
-  changes: List<Int>,
-  changes_applied: Int? = none,
-  islands: Map<Point, Point> = Map(),
+type Survey { scenario: read Scenario, islands: Islands, findings: Map<Question, Finding> = Map() }
+
+pub fn findings(scenario: Scenario, questions: [Question]) -> Map<Question, Finding> {
+  if questions.is_empty() { return Map() }
+
+  var survey = Survey { scenario, islands: Islands(scenario.range) }
+  survey.answer(questions.sorted_by(question => question.at), scenario.names.keys())
+  survey.findings
 }
 
-pub fn Survey.new(scenario: Scenario) -> Survey {
-  Survey { scenario, changes: scenario.faults.crash_and_restart_ticks() }
-}
+// The questions are in the order of time. Radios that are up for all of them join the islands
+// once, and those that crash or restart are left to each half of the questions. So a crash costs a
+// little at each halving, and never a new look at the whole map.
+fn Survey.answer(edit self, questions: [Question], undecided: [Point]) {
+  require not questions.is_empty()
 
-// `from` has to be a radio that's up. Calls are fastest in the order of time.
-pub fn Survey.look(edit self, from: Point, target: Point, now: Int) -> Finding {
-  if not @scenario.names.has(target) { return :nobody_there }
-  if not @scenario.faults.is_up(target, now) { return :target_down }
-
-  changes_so_far = @changes.partition_point(tick => tick <= now)
-  if @changes_applied != changes_so_far {
-    @islands = find_islands(@scenario, now)
-    @changes_applied = changes_so_far
-  }
-
-  if @islands[from] == @islands[target] { :route_exists } else { :cut_off }
-}
-
-fn find_islands(scenario: Scenario, now: Int) -> Map<Point, Point> {
-  radios = scenario.names.keys().filter(radio => scenario.faults.is_up(radio, now))
-  var unreached = Coverage(radios, scenario.range), islands = Map<Point, Point>()
-  for first in radios {
-    if islands.has(first) { continue }
-    var frontier: List<Point> = [first]
-    while frontier.pop() is some(radio) {
-      islands[radio] = first
-      frontier.append(unreached.remove_around(radio))
+  (first, last) = (questions[0].at, questions[questions.size - 1].at)
+  mark = @islands.mark()
+  var changing = List<Point>()
+  for radio in undecided {
+    if not @scenario.faults.is_steady(radio, first, last) {
+      changing.push(radio)
+    } else if @scenario.faults.is_up(radio, first) {
+      @islands.add(radio)
     }
   }
 
-  islands
+  if changing.is_empty() {
+    for question in questions { @findings[question] = @look(question) }
+  } else {
+    @answer(questions[..questions.size / 2], changing)
+    @answer(questions[questions.size / 2..], changing)
+  }
+
+  @islands.undo_to(mark)
+}
+
+// The islands have to hold just the radios that are up at the question's tick.
+fn Survey.look(self, question: Question) -> Finding {
+  if not @scenario.names.has(question.target) { return :nobody_there }
+  if not @scenario.faults.is_up(question.target, question.at) { return :target_down }
+  if @islands.are_joined(question.from, question.target) { :route_exists } else { :cut_off }
 }

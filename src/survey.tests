@@ -4,6 +4,29 @@ import ./faults { Crash, Faults }
 import ./maps { at, grid, in_range }
 import ./schedule { Span }
 
+// Asks about the targets at ticks in any order, and compares the findings with a plain search's.
+fn check_findings(world: Scenario, targets: [Point], edit rng: random.Rng) {
+  radios = world.names.keys()
+  var expected = Map<Question, Finding>()
+  for target in targets {
+    now = rng.below(15)
+    up = radios.filter(radio => world.faults.is_up(radio, now))
+    from = rng.choice(up) else continue
+    reached = graph.reachable([from], here => in_range(up, here, world.range * world.range))
+    expected[Question { from, target, at: now }] = if not radios.has(target) {
+      :nobody_there
+    } else if not up.has(target) {
+      :target_down
+    } else if reached.has(target) {
+      :route_exists
+    } else {
+      :cut_off
+    }
+  }
+
+  expect findings(world, expected.keys()) == expected
+}
+
 test "agrees with a plain search, at ticks in any order" (seed: u32) {
   var rng = random.new(seed)
   radios = grid(6, 5, rng.below(1 << 30) | 1)
@@ -14,21 +37,24 @@ test "agrees with a plain search, at ticks in any order" (seed: u32) {
   })
 
   world.faults = Faults(crashes, [])
-  var survey = Survey(world)
-  for _ in 0..50 {
-    (now, target) = (rng.below(15), at(rng.below(6), rng.below(5)))
-    up = radios.filter(radio => world.faults.is_up(radio, now))
-    from = rng.choice(up) else continue
-    expected: Finding = if not radios.has(target) {
-      :nobody_there
-    } else if not up.has(target) {
-      :target_down
-    } else if graph.reachable([from], here => in_range(up, here, 4)).has(target) {
-      :route_exists
-    } else {
-      :cut_off
-    }
+  targets = List.filled_by(50, _ => at(rng.below(6), rng.below(5)))
+  check_findings(world, targets, edit rng)
+}
 
-    expect survey.look(from, target, now) == expected
+test "agrees with a plain search at other ranges, with repeated and overlapping crashes" (
+  seed: u32,
+) {
+  var rng = random.new(seed), radios = List<Point>()
+  range = rng.between(1, 12)
+  for _ in 0..40 {
+    radios.push_unique(at(rng.between(-2 * range, 2 * range), rng.between(-2 * range, 2 * range)))
   }
+
+  crashes = List.filled_by(40, _ => {
+    (radio, from) = (radios[rng.below(radios.size)], rng.below(15))
+    Crash { radio, span: Span { from, until: from + rng.between(1, 5) } }
+  })
+
+  names: Map<Point, Text> = Map.of(radios, radio => (radio, "r"))
+  check_findings(Scenario { names, range, faults: Faults(crashes, []) }, radios, edit rng)
 }

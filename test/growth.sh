@@ -1,5 +1,5 @@
 #!/bin/sh
-# Runs long scripts of awkward shapes. Each needs less than a second, unless the work grows much
+# Runs long scripts of awkward shapes. Each needs a second at most, unless the work grows much
 # faster than the script.
 set -eux
 
