@@ -4,40 +4,45 @@ import ./coverage { is_in_range }
 import ./geometry { Point }
 import ./scenario { Positive }
 
-// Each island is a tree of members, whose root is its own parent.
-type Member { position: Point, parent: Size, tree_size: Int = 1 }
-
-// Radios in one cell are all in range of each other, so a link to any of them joins them all.
+// A square so small that its radios are all in range of each other, and so large that no link
+// reaches past the second one over.
 type Cell = (Int, Int)
 
-type Change = added(Point) | attached(root: Size)
+// The radios of one cell. Each island is a tree of groups, whose root is its own parent.
+type Group { radios: List<Point> = [], parent: Size, tree_size: Int = 1 }
+
+type Change = opened(Cell) | added_to(group: Size) | attached(root: Size)
 
 pub type Islands {
   range: Positive,
-  members: List<Member> = [],
-  cells: Map<Cell, List<Size>> = Map(),
+  groups: List<Group> = [],
+  group_in: Map<Cell, Size> = Map(),
   history: List<Change> = [],
 }
 
 pub fn Islands.new(range: Positive) -> Islands { Islands { range } }
 
 pub fn Islands.add(edit self, radio: Point) {
-  number = @members.size
-  @members.push(Member { position: radio, parent: number })
-  @history.push(:added(radio))
+  cell = @cell_of(radio)
+  ours = @group_in.get(cell) else @open(cell)
+  @groups[ours].radios.push(radio)
+  @history.push(:added_to(ours))
 
-  // Its own cell comes first, since that's usually joined to the others already.
-  (column, row) = cell_of(radio, @range)
-  @link(number, (column, row))
   for east in -2..=2 {
-    for north in -2..=2 { @link(number, (column + east, row + north)) }
+    for north in -2..=2 {
+      theirs = @group_in.get((cell.0 + east, cell.1 + north)) else continue
+      (a, b) = (@root(ours), @root(theirs))
+      if a != b and @groups[theirs].radios.any(other => is_in_range(radio, other, @range)) {
+        @merge(a, b)
+      }
+    }
   }
-
-  @cells.get_or_insert((column, row), []).push(number)
 }
 
 // Both radios have to have been added.
-pub fn Islands.are_joined(self, a: Point, b: Point) -> Bool { @island_of(a) == @island_of(b) }
+pub fn Islands.are_joined(self, a: Point, b: Point) -> Bool {
+  @root(@group_in[@cell_of(a)]) == @root(@group_in[@cell_of(b)])
+}
 
 // Stands for the present state, for undo_to.
 pub fn Islands.mark(self) -> Size { @history.size }
@@ -45,46 +50,42 @@ pub fn Islands.mark(self) -> Size { @history.size }
 pub fn Islands.undo_to(edit self, mark: Size) {
   for change in reverse @history.split_off(mark) {
     match change {
-      :added(radio) => {
-        _ = @members.pop()
-        _ = @cells[cell_of(radio, @range)].pop()
+      :opened(cell) => {
+        _ = @groups.pop()
+        _ = @group_in.swap_remove(cell)
       }
+      :added_to(group) => _ = @groups[group].radios.pop()
       :attached(root) => {
-        parent = replace(edit @members[root].parent, root)
-        @members[parent].tree_size -= @members[root].tree_size
+        parent = replace(edit @groups[root].parent, root)
+        @groups[parent].tree_size -= @groups[root].tree_size
       }
     }
   }
 }
 
-// Joins a member's island to a cell's, if the member is in range of anyone there.
-fn Islands.link(edit self, number: Size, cell: Cell) {
-  others = @cells.get(cell) else return
-  first = others.first() else return
-  (ours, theirs) = (@root(number), @root(first))
-  here = @members[number].position
-  if ours != theirs and others.any(other => is_in_range(here, @members[other].position, @range)) {
-    @merge(ours, theirs)
-  }
+fn Islands.open(edit self, cell: Cell) -> Size {
+  group = @groups.size
+  @groups.push(Group { parent: group })
+  @group_in[cell] = group
+  @history.push(:opened(cell))
+  group
 }
 
 // The smaller tree goes under the larger, which keeps them all shallow.
 fn Islands.merge(edit self, a: Size, b: Size) {
-  (smaller, larger) = if @members[a].tree_size <= @members[b].tree_size { (a, b) } else { (b, a) }
-  @members[smaller].parent = larger
-  @members[larger].tree_size += @members[smaller].tree_size
+  (smaller, larger) = if @groups[a].tree_size <= @groups[b].tree_size { (a, b) } else { (b, a) }
+  @groups[smaller].parent = larger
+  @groups[larger].tree_size += @groups[smaller].tree_size
   @history.push(:attached(smaller))
 }
 
-fn Islands.island_of(self, radio: Point) -> Size { @root(@cells[cell_of(radio, @range)][0]) }
-
-fn Islands.root(self, number: Size) -> Size {
-  var at = number
-  while @members[at].parent != at { at = @members[at].parent }
+fn Islands.root(self, group: Size) -> Size {
+  var at = group
+  while @groups[at].parent != at { at = @groups[at].parent }
   at
 }
 
-fn cell_of(point: Point, range: Positive) -> Cell {
-  width = range / 2 + 1
+fn Islands.cell_of(self, point: Point) -> Cell {
+  width = @range / 2 + 1
   (point.x.floor_div(width), point.y.floor_div(width))
 }
