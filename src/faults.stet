@@ -7,6 +7,10 @@ pub data Crash { radio: Point, span: Span }
 // With no listener, nobody hears the sender.
 pub data Loss { sender: Point, listener: Point? = none, span: Span }
 
+pub spec fn Loss.hides(self, sender: Point, listener: Point) -> Bool {
+  @sender == sender and (@listener is none or @listener == listener)
+}
+
 pub type Faults { outages: Map<Point, Schedule>, losses: Map<(Point, Point?), Schedule> }
 
 pub fn Faults.new(crashes: [Crash], losses: [Loss]) -> Faults {
@@ -15,6 +19,27 @@ pub fn Faults.new(crashes: [Crash], losses: [Loss]) -> Faults {
     every now: Int {
       result.is_up(radio, now)
         == not any crash in crashes { crash.radio == radio and crash.span.has(now) }
+    }
+  }
+
+  claim every sender: Point {
+    every listener: Point {
+      every now: Int {
+        result.is_beacon_lost(sender, listener, now)
+          == any loss in losses { loss.hides(sender, listener) and loss.span.has(now) }
+      }
+    }
+  }
+
+  // So the claims on dependable neighbors leave out only the radios that a fault names.
+  claim every radio: Point {
+    result.ever_crashes(radio) == any crash in crashes { crash.radio == radio }
+  }
+
+  claim every sender: Point {
+    every listener: Point {
+      result.ever_loses_beacons(sender, listener)
+        == any loss in losses { loss.hides(sender, listener) }
     }
   }
 
