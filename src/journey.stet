@@ -99,6 +99,11 @@ pub fn Journey.record(edit self, handling: Handling) -> Outcome? {
         and silence.at == old @now())
   }
 
+  // The reason is the radio's own, and no unanswered try is left out.
+  claim if handling.decision is :drop(failure) { result == Outcome.dropped(failure) }
+  claim @silences.map(silence => silence.neighbor)
+    == (old @silences).map(silence => silence.neighbor) + handling.silent
+
   for neighbor in handling.silent {
     @silences.push(Silence { sender: @holder(), neighbor, at: @now() })
   }
