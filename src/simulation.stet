@@ -25,9 +25,13 @@ pub fn run(scenario: Scenario) -> List<Ending> {
   claim every ending in result { is_greedy(ending.journey, scenario) }
   claim every ending in result { is_true_outcome(ending.outcome, ending.journey, scenario) }
 
+  // Packets end in the order of time, and within a tick in the script's.
+  claim every i in 1..result.size { is_no_later(result[i - 1].journey, result[i].journey) }
+
   var network = Network(scenario), pending = Heap<Journey>(), endings = List<Ending>()
   for number, send in scenario.sends {
     invariant pending.size == number
+    invariant is_heap(pending.items(), is_due_before)
     invariant every n: Int {
       pending.items().count(journey => journey.number == n) == if 0 <= n < number { 1 } else { 0 }
     }
@@ -48,13 +52,27 @@ pub fn run(scenario: Scenario) -> List<Ending> {
         == 1
     }
 
+    invariant is_heap(pending.items(), is_due_before)
+    invariant every i in 1..endings.size { is_no_later(endings[i - 1].journey, endings[i].journey) }
+    invariant if endings.last() is some(latest) {
+      every journey in pending.items() { is_no_later(latest.journey, journey) }
+    }
+
     var journey = pending.pop(is_due_before) else return endings
+
+    // No packet takes a step while an earlier one is waiting.
+    prove every waiting in pending.items() { is_no_later(journey, waiting) }
+    prove if endings.last() is some(latest) { is_no_later(latest.journey, journey) }
     if advance(edit journey, edit network) is some(outcome) {
       endings.push(Ending { journey, outcome })
     } else {
       pending.push(journey, is_due_before)
     }
   }
+}
+
+spec fn is_no_later(a: Journey, b: Journey) -> Bool {
+  a.now() < b.now() or (a.now() == b.now() and a.number <= b.number)
 }
 
 spec fn is_scripted(journey: Journey, scenario: Scenario) -> Bool {
@@ -124,6 +142,7 @@ fn advance(edit journey: Journey, edit network: Network) -> Outcome? {
   proved require is_greedy(journey, network.scenario)
   claim identical(network.scenario, old network.scenario)
   claim journey.number == old journey.number
+  claim journey.now() == old journey.now() + if result is none { 1 } else { 0 }
   claim is_scripted(journey, network.scenario) and is_possible(journey, network.scenario)
   claim is_greedy(journey, network.scenario)
   claim if result is none { journey.packet.hops_left < old journey.packet.hops_left }
