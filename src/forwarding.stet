@@ -125,18 +125,22 @@ fn enter_gap(
   stuck_at: Point,
   entrance: Entrance,
 ) -> Decision {
-  to = next_link(here, kept, after: entrance.toward) else return :drop(:no_neighbors)
+  proved require not kept.is_empty()
+
+  to = next_link(here, kept, after: entrance.toward)
   lap = Lap.new(Link { from: here, to }, packet.hops_left)
   walk = Walk { stuck_at, came_from: here, entered_at: entrance.at, lap }
   :forward(to, Packet { ..packet, walk })
 }
 
 fn continue_walk(here: Point, kept: [Point], packet: Packet, walk: Walk) -> Decision {
+  proved require not kept.is_empty()
+
   if next_gap(here, kept, packet.target, walk) is some(entrance) {
     return enter_gap(here, kept, packet, walk.stuck_at, entrance)
   }
 
-  to = next_link(here, kept, after: walk.came_from) else return :drop(:no_neighbors)
+  to = next_link(here, kept, after: walk.came_from)
   link = Link { from: here, to }
   if link == walk.lap.first_link { return :drop(:no_way_closer) }
   if link == walk.lap.checkpoint { return :drop(:circling) }
@@ -166,15 +170,13 @@ fn next_gap(here: Point, kept: [Point], target: Point, walk: Walk) -> Entrance? 
 }
 
 // The right-hand rule. Taking the next link counterclockwise keeps the gap on the packet's right.
-fn next_link(here: Point, kept: [Point], after: Point) -> Point? {
-  claim (result is none) == kept.is_empty()
-  claim if result is some(to) { kept.has(to) }
-  claim if result is some(to) and after != here and not kept.has(here) {
-    is_first_turn(here, kept, after, to)
-  }
+fn next_link(here: Point, kept: [Point], after: Point) -> Point {
+  proved require not kept.is_empty()
+  claim kept.has(result)
+  claim if after != here and not kept.has(here) { is_first_turn(here, kept, after, result) }
 
   sweep = Sweep { center: here, start: after }
-  var first = try kept.first()
+  var first = kept[0]
   for index, end in kept {
     if sweep.meets_before(end, first) {
       prove if after != here and not kept.has(here) {
