@@ -90,18 +90,39 @@ fn Station.catch_up(edit self, scenario: Scenario, coverage: Coverage, now: Int)
     knows_dependable_neighbors(@radio, scenario)
   }
 
+  // It learns every neighbor whose latest beacon got through, and none whose last three didn't.
+  claim every other: Point {
+    last_round = now / scenario.beacon_interval
+    if old @next_round <= last_round
+        and scenario.carries_beacon(@radio.position, other, last_round) {
+      @radio.knows(other)
+    } else if @radio.knows(other) and not (old @radio).knows(other) {
+      any round in max(old @next_round, last_round - 2)..=last_round {
+        scenario.carries_beacon(@radio.position, other, round)
+      }
+    }
+  }
+
   latest = now / scenario.beacon_interval
   if latest < @next_round { return }
 
   here = @radio.position
   senders = coverage.around(here)
-  for round in max(@next_round, latest - radio.patience + 1)..=latest {
+  earliest = max(@next_round, latest - radio.patience + 1)
+  for round in earliest..=latest {
+    invariant every other: Point {
+      if @radio.knows(other) and not (old @radio).knows(other) {
+        any past in earliest..=latest { scenario.carries_beacon(here, other, past) }
+      }
+    }
+
     sent_at = round * scenario.beacon_interval
     heard = senders.filter(sender => {
       scenario.faults.is_up(sender, sent_at)
         and not scenario.faults.is_beacon_lost(sender, here, sent_at)
     })
 
+    prove every sender in heard { scenario.carries_beacon(here, sender, round) }
     @radio.hear(round, heard)
   }
 

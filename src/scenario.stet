@@ -29,6 +29,15 @@ pub spec fn Scenario.is_dependable(self, here: Point, other: Point) -> Bool {
     and not @faults.ever_loses_beacons(other, here)
 }
 
+// Whether the beacon that `other` sends in this round gets to `here`.
+pub spec fn Scenario.carries_beacon(self, here: Point, other: Point, round: Int) -> Bool {
+  sent_at = round * @beacon_interval
+  @is_neighbor(here, other)
+    and 0 <= sent_at <= Int.max_value()
+    and @faults.is_up(other, sent_at)
+    and not @faults.is_beacon_lost(other, here, sent_at)
+}
+
 // The name of the radio at a position, or the coordinates if there's none.
 pub fn Scenario.name(self, position: Point) -> Text {
   @names.get(position) else "({position.x}, {position.y})"
