@@ -1,6 +1,12 @@
 # Notes
 
 ## Open questions
+- **Should a packet get through whenever there's a route, even with stale tables?** Here it needn't.
+  A radio sets a link aside for a crashed neighbor until it notices the crash, so one crash can fail
+  a walk among five radios. The alternative is to ask that neighbor first, which costs messages.
+- **Should a radio that has just restarted accept packets?** Here it does, and drops those that aren't
+  for it until it hears a beacon. So a short crash can lose a packet that a lasting one wouldn't. It
+  could instead stay silent until then, or ask for beacons as it starts.
 - **What counts as delivery to a map position?** Here, reaching the radio that stands exactly there.
   A packet for an empty spot fails. The other reading would deliver it to the nearest radio.
 - **May two radios share a position?** Here they can't, because a position is a radio's address.
@@ -36,5 +42,7 @@
   lost, even at its destination.
 - Only beacons teach a radio its neighbors, and only beacons are lost. Packets never collide.
 - A packet that arrives on its last hop is delivered.
+- A script's lines end with LF or CR LF. A CR alone ends neither a line nor a comment.
+- Numbers are printed as plain digits, with no commas.
 - A radio's name is one word, with no `#` or control characters. A name or a setting can't be given
   twice.

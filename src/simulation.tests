@@ -29,6 +29,21 @@ test "a walk can change boundary with no beacon lost, if the radio where it got 
   expect walker.outcome == :delivered
 }
 
+// These two show what NOTES.md's first open questions are about.
+test "one crash can fail a walk that has a route, until the radios around it have noticed" {
+  radios = "range 5\nradio S 0 0\nradio U -1 -2\nradio W -3 2\nradio V -5 1\nradio T -5 2\n"
+
+  // U sets its link to V aside for as long as it believes in W, and never tries W.
+  endings = run(script.parse("{radios}crash W from 1\nsend S to T at 1\nsend S to T at 30"))
+  expect endings.map(ending => ending.outcome) == [:dropped(:no_way_closer), :delivered]
+}
+
+test "a radio that has just restarted accepts packets, and drops them until the next beacons" {
+  sends = "send A to D at 3\nsend A to D at 9"
+  endings = run(script.parse("{diamond}crash B from 1 until 2\n{sends}"))
+  expect endings.map(ending => ending.outcome) == [:dropped(:no_neighbors), :delivered]
+}
+
 fn simulated_trips(world: World) -> List<Trip> {
   endings = run(script.parse(world.script())).sorted_by(ending => ending.journey.number)
   endings.map(ending => {

@@ -32,5 +32,11 @@ expect_text err 'no such file or folder'
 expect_exit 3 sh -c '"$PROGRAM" "$1" > /dev/full' sh "$samples/lake.txt"
 expect_text err 'output was lost'
 
+# A reader that stops early ends it quietly, as it does other commands.
+awk 'BEGIN { print "range 1\nradio A 0 0"; for (i = 0; i < 50000; i++) print "send A to A at 0" }' > in
+{ "$PROGRAM" in 2> err || echo $? > code; } | head -n 1 > out
+test "$(cat code)" = 141
+test ! -s err
+
 expect_exit 0 "$PROGRAM" --help
 expect_text out usage
