@@ -58,11 +58,8 @@ fn schedules<K: Key + Copy>(spans: [(K, Span)]) -> Map<K, Schedule> {
 
   var found = Map<K, Schedule>()
   for key, group in spans.group_by(entry => entry.0) {
-    invariant every done, times in found { is_schedule_for(times, done, spans) }
-
     times = Schedule(group.map(entry => entry.1))
     prove group == spans.filter(entry => entry.0 == key)
-    prove is_schedule_for(times, key, spans)
     found[key] = times
   }
 

@@ -38,6 +38,8 @@ pub fn kept(here: Point, neighbors: [Point]) -> List<Point> {
   loop {
     decreases undecided.size
     invariant every end in undecided { neighbors.has(end) }
+
+    // Only clear links are found, and no clear link is discarded.
     invariant every end in found { neighbors.has(end) and is_clear(here, end, neighbors) }
     invariant every end in neighbors {
       if is_clear(here, end, neighbors) { found.has(end) or undecided.has(end) }

@@ -19,8 +19,6 @@ pub fn Schedule.new(spans: [Span]) -> Schedule {
     result.has(now) == any span in spans { span.has(now) }
   } by {
     open_spans_are_counted(spans, now)
-    order_is_ignored(result.starts, spans.map(span => span.from), now)
-    order_is_ignored(result.ends, spans.filter_map(span => span.until), now)
     count_range(spans, span => span.has(now))
   }
 

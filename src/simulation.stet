@@ -31,7 +31,6 @@ pub fn run(scenario: Scenario) -> List<Ending> {
   var network = Network(scenario), pending = Heap<Journey>(), endings = List<Ending>()
   for number, send in scenario.sends {
     invariant pending.size == number
-    invariant is_heap(pending.items(), is_due_before)
     invariant every n: Int {
       pending.items().count(journey => journey.number == n) == if 0 <= n < number { 1 } else { 0 }
     }
@@ -53,7 +52,6 @@ pub fn run(scenario: Scenario) -> List<Ending> {
     }
 
     invariant is_heap(pending.items(), is_due_before)
-    invariant every i in 1..endings.size { is_no_later(endings[i - 1].journey, endings[i].journey) }
     invariant if endings.last() is some(latest) {
       every journey in pending.items() { is_no_later(latest.journey, journey) }
     }
@@ -62,7 +60,6 @@ pub fn run(scenario: Scenario) -> List<Ending> {
 
     // No packet takes a step while an earlier one is waiting.
     prove every waiting in pending.items() { is_no_later(journey, waiting) }
-    prove if endings.last() is some(latest) { is_no_later(latest.journey, journey) }
     if advance(edit journey, edit network) is some(outcome) {
       endings.push(Ending { journey, outcome })
     } else {

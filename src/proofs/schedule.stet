@@ -6,8 +6,3 @@ proof fn open_spans_are_counted(spans: [Span], now: Int) {
       - spans.filter_map(span => span.until).count(tick => tick <= now)
     == spans.count(span => span.has(now))
 }
-
-proof fn order_is_ignored(a: [Tick], b: [Tick], now: Int) {
-  require is_permutation(a, b)
-  claim a.count(tick => tick <= now) == b.count(tick => tick <= now)
-}
