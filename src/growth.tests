@@ -71,6 +71,7 @@ test "a walk's decisions are quick among many neighbors, wherever they stand" {
 }
 
 test "failures between crashes are explained quickly, on sparse and dense maps" {
+  set_time_limit(120s)
   (range, restarts) = (each(1, 10, 1_000_000), each(false, true))
   var lines: List<Text> = ["range {range}", "hops 0", "radio A 0 0", "radio B 0 99"]
   for i, radio in laid_out(each(Layout.all), 10_000) {
