@@ -1,17 +1,7 @@
 # Notes
 
 ## Open questions
-- **Should a packet get through whenever there's a route, even with stale tables?** Here it needn't.
-  A radio sets a link aside for a crashed neighbor until it notices the crash, so one crash can fail
-  a walk among five radios. The alternative is to ask that neighbor first, which costs messages.
-- **Should a radio that has just restarted accept packets?** Here it does, and drops those that aren't
-  for it until it hears a beacon. So a short crash can lose a packet that a lasting one wouldn't. It
-  could instead stay silent until then, or ask for beacons as it starts.
-- **What counts as delivery to a map position?** Here, reaching the radio that stands exactly there.
-  A packet for an empty spot fails. The other reading would deliver it to the nearest radio.
-- **May two radios share a position?** Here they can't, because a position is a radio's address.
-- **How large is the map?** The spec gives no size. Coordinates are limited to a billion either side
-  of 0, so that exact answers fit in machine integers.
+None.
 
 ## Rules that must always hold
 1. A packet that isn't on a boundary walk goes to the neighbor nearest its destination, and only if
@@ -24,8 +14,18 @@
    chain of links leads to.
 7. A packet is only passed between radios that are on the map, up and in range of each other.
 8. The reason that's given for a failure is true.
+9. As a radio restarts, it knows just the working radios in range whose beacons reach it at that
+   tick, and nothing from before its crash.
+10. No radio says that it knew of no neighbor if one is in range that never crashes and never loses
+    a beacon to it, however often the radio itself has restarted.
+11. Asking for beacons changes nothing that's printed for a script in which no radio restarts.
 
 ## Other rules
+- With stale tables, a packet may fail although there's a route. A radio sets a link aside for a
+  crashed neighbor until it notices the crash, so one crash can fail a walk among five radios.
+- A packet for a map position is delivered only to a radio that stands exactly there.
+- Two radios can't share a position.
+- Coordinates stay within a billion either side of 0.
 - Of two neighbors that are equally near the destination, the one with the smaller x gets the packet,
   and then the one with the smaller y.
 - A walk keeps the gap on its right, with x to the east and y to the north.
@@ -36,7 +36,18 @@
   or a crash.
 - A walk has covered its whole boundary when it's about to take that boundary's first link again. It's
   going in circles when it's about to repeat the latest of that boundary's 2nd, 4th, 8th … links.
-- Within a tick, crashes and restarts come first, then beacons, then packets in the script's order.
+- Within a tick, crashes and restarts come first, then beacons, whether regular or asked for, then
+  packets in the script's order. So two radios that restart together can learn each other.
+- A radio restarts at the first tick when it's up again, so crashes that overlap or touch make one
+  restart.
+- A radio asks for beacons once, as it restarts. That takes no time, costs no hop and prints nothing.
+  A radio that it missed stays unknown until a regular beacon gets through. If it heard nobody, it
+  drops packets as any radio that knows no neighbor does.
+- Only the radio that asks learns anything. A neighbor that had forgotten it waits for its next
+  regular beacon, and nobody overhears the answers.
+- A neighbor that was learned by asking is forgotten after three missed regular beacons in a row
+  after the restart, or at once if it doesn't answer a packet.
+- A restart at a tick of regular beacons gives just the table that those beacons do.
 - A try that gets no answer costs no hop and no time.
 - A radio deals with a packet one tick after it's passed on. If it has crashed by then, the packet is
   lost, even at its destination.
