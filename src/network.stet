@@ -2,6 +2,9 @@
 //
 // A radio's table only matters when it holds a packet, so its beacons are delivered just before
 // that. Idle radios and idle ticks then cost nothing.
+//
+// A radio asks for beacons as it restarts. The answers stand in for the round that's under way, so
+// it keeps them until it has missed the next three.
 import ./coverage { Coverage }
 import ./forwarding { Packet }
 import ./geometry { Point }
@@ -73,7 +76,7 @@ pub fn Network.hand_to(edit self, here: Point, packet: Packet, now: Int) -> Hand
 
   // A crash wipes a radio's table.
   started_at = faults.started_at(here, now)
-  first_round = started_at.ceil_div(@scenario.beacon_interval)
+  first_round = started_at / @scenario.beacon_interval
   blank = Station { radio: Radio.new(here), started_at, next_round: first_round }
   edit station = @stations.get_or_insert(here, blank)
   if station.started_at != started_at { station = blank }
@@ -116,7 +119,8 @@ fn Station.catch_up(edit self, scenario: Scenario, coverage: Coverage, now: Int)
       }
     }
 
-    sent_at = round * scenario.beacon_interval
+    // If the round's beacons went out before the radio restarted, it hears the answers instead.
+    sent_at = max(round * scenario.beacon_interval, @started_at)
     heard = senders.filter(sender => {
       scenario.faults.is_up(sender, sent_at)
         and not scenario.faults.is_beacon_lost(sender, here, sent_at)

@@ -29,7 +29,6 @@ test "a walk can change boundary with no beacon lost, if the radio where it got 
   expect walker.outcome == :delivered
 }
 
-// These two show what NOTES.md's first open questions are about.
 test "one crash can fail a walk that has a route, until the radios around it have noticed" {
   radios = "range 5\nradio S 0 0\nradio U -1 -2\nradio W -3 2\nradio V -5 1\nradio T -5 2\n"
 
@@ -38,10 +37,10 @@ test "one crash can fail a walk that has a route, until the radios around it hav
   expect endings.map(ending => ending.outcome) == [:dropped(:no_way_closer), :delivered]
 }
 
-test "a radio that has just restarted accepts packets, and drops them until the next beacons" {
+test "a radio that has just restarted passes packets on" {
   sends = "send A to D at 3\nsend A to D at 9"
   endings = run(script.parse("{diamond}crash B from 1 until 2\n{sends}"))
-  expect endings.map(ending => ending.outcome) == [:dropped(:no_neighbors), :delivered]
+  expect endings.map(ending => ending.outcome) == [:delivered, :delivered]
 }
 
 fn simulated_trips(world: World) -> List<Trip> {

@@ -78,6 +78,11 @@ fn World.listen(self, here: Point, edit missed: Table, now: Int) {
     }
 
     missed.retain((_, count) => count < 3)
+  } else if not @is_up(here, now - 1) {
+    // It has just restarted, so it asks for beacons.
+    for sender in in_range(@radios, here, @range * @range) {
+      if @hears(here, sender, now) { missed[sender] = 0 }
+    }
   }
 }
 
