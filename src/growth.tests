@@ -82,3 +82,19 @@ test "failures between crashes are explained quickly, on sparse and dense maps" 
 
   expect totals_in_time(arranged(lines, :shuffled)) == "10000 packets: 0 delivered, 10000 failed"
 }
+
+test "restarts among many neighbors cost nothing for packets that go no farther" {
+  (hop_limit, send, totals) =
+    each((1, "A to S", "10000 delivered, 0 failed"), (0, "S to A", "0 delivered, 10000 failed"))
+
+  // Only S is in A's range.
+  var lines: List<Text> = ["range 1000", "hops {hop_limit}", "radio S 0 0", "radio A 1000 0"]
+  for i, radio in laid_out(:field, 10_000) {
+    lines.push("radio r{i} {radio.x} {radio.y}")
+    lines.push("crash r{i} from {i} until {i + 1}")
+    lines.push("crash S from {4 * i + 1} until {4 * i + 2}")
+    lines.push("send {send} at {4 * i + 2}")
+  }
+
+  expect totals_in_time(lines) == "10000 packets: {totals}"
+}

@@ -1,7 +1,7 @@
 // The simulated air between the radios. It carries their beacons, and applies the script's faults.
 //
-// A radio's table only matters when it holds a packet, so its beacons are delivered just before
-// that. Idle radios and idle ticks then cost nothing.
+// A radio's table only matters when it has a packet to pass on, so its beacons are delivered just
+// before that. Idle radios and idle ticks then cost nothing.
 //
 // A radio asks for beacons as it restarts. The answers stand in for the round that's under way, so
 // it keeps them until it has missed the next three.
@@ -73,6 +73,11 @@ pub fn Network.hand_to(edit self, here: Point, packet: Packet, now: Int) -> Hand
 
   faults = @scenario.faults
   if not faults.is_up(here, now) { return none }
+
+  // A packet that goes no farther needs no table, so a busy sink's restarts cost nothing.
+  if here == packet.target or packet.hops_left == 0 {
+    return Handling { decision: forwarding.decide(here, [], packet), silent: [] }
+  }
 
   // A crash wipes a radio's table.
   started_at = faults.started_at(here, now)
