@@ -40,6 +40,13 @@ spec fn knows_dependable_neighbors(listener: Radio, scenario: Scenario) -> Bool 
   }
 }
 
+// Whether the radio gets a beacon from `other` in this round, either the regular one or an answer.
+spec fn Station.hears(self, other: Point, round: Int, scenario: Scenario) -> Bool {
+  regular = round * scenario.beacon_interval
+  sent_at = if regular < @started_at { @started_at } else { regular }
+  scenario.carries_beacon(@radio.position, other, sent_at)
+}
+
 pub fn Network.new(scenario: Scenario) -> Network {
   Network {
     scenario,
@@ -94,19 +101,19 @@ pub fn Network.hand_to(edit self, here: Point, packet: Packet, now: Int) -> Hand
 fn Station.catch_up(edit self, scenario: Scenario, coverage: Coverage, now: Int) {
   proved require covers(coverage, scenario), knows_only_neighbors(@radio, scenario)
   claim @radio.position == old @radio.position and knows_only_neighbors(@radio, scenario)
-  claim if now >= 0 and (old @next_round == 0 or knows_dependable_neighbors(old @radio, scenario)) {
+  claim if old @next_round <= now / scenario.beacon_interval
+      or knows_dependable_neighbors(old @radio, scenario) {
     knows_dependable_neighbors(@radio, scenario)
   }
 
   // It learns every neighbor whose latest beacon got through, and none whose last three didn't.
   claim every other: Point {
     last_round = now / scenario.beacon_interval
-    if old @next_round <= last_round
-        and scenario.carries_beacon(@radio.position, other, last_round) {
+    if old @next_round <= last_round and @hears(other, last_round, scenario) {
       @radio.knows(other)
     } else if @radio.knows(other) and not (old @radio).knows(other) {
       any round in max(old @next_round, last_round - 2)..=last_round {
-        scenario.carries_beacon(@radio.position, other, round)
+        @hears(other, round, scenario)
       }
     }
   }
@@ -120,7 +127,7 @@ fn Station.catch_up(edit self, scenario: Scenario, coverage: Coverage, now: Int)
   for round in earliest..=latest {
     invariant every other: Point {
       if @radio.knows(other) and not (old @radio).knows(other) {
-        any past in earliest..=latest { scenario.carries_beacon(here, other, past) }
+        any past in earliest..=latest { @hears(other, past, scenario) }
       }
     }
 
@@ -131,7 +138,7 @@ fn Station.catch_up(edit self, scenario: Scenario, coverage: Coverage, now: Int)
         and not scenario.faults.is_beacon_lost(sender, here, sent_at)
     })
 
-    prove every sender in heard { scenario.carries_beacon(here, sender, round) }
+    prove every sender in heard { @hears(sender, round, scenario) }
     @radio.hear(round, heard)
   }
 

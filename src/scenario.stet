@@ -21,17 +21,16 @@ pub spec fn Scenario.is_neighbor(self, here: Point, other: Point) -> Bool {
   @names.has(other) and other != here and geometry.is_within(here, other, @range)
 }
 
-// Whether `other` is a neighbor that no fault in the script can hide from `here`.
+// Whether `other` is a neighbor that no fault in the script can hide from `here`, even if `here`
+// itself crashes.
 pub spec fn Scenario.is_dependable(self, here: Point, other: Point) -> Bool {
   @is_neighbor(here, other)
-    and not @faults.ever_crashes(here)
     and not @faults.ever_crashes(other)
     and not @faults.ever_loses_beacons(other, here)
 }
 
-// Whether the beacon that `other` sends in this round gets to `here`.
-pub spec fn Scenario.carries_beacon(self, here: Point, other: Point, round: Int) -> Bool {
-  sent_at = round * @beacon_interval
+// Whether a beacon from `other` at this tick gets to `here`.
+pub spec fn Scenario.carries_beacon(self, here: Point, other: Point, sent_at: Int) -> Bool {
   @is_neighbor(here, other)
     and 0 <= sent_at <= Int.max_value()
     and @faults.is_up(other, sent_at)
