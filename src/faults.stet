@@ -80,6 +80,13 @@ pub spec fn Faults.ever_crashes(self, radio: Point) -> Bool { @outages.has(radio
 
 // When a radio that's up now last started.
 pub fn Faults.started_at(self, radio: Point, now: Int) -> Int {
+  // It's the first tick of the time that it has been up, however its crashes overlap or touch.
+  claim if now >= 0 and @is_up(radio, now) {
+    0 <= result <= now
+      and (result == 0 or not @is_up(radio, result - 1))
+      and every tick in result..=now { @is_up(radio, tick) }
+  }
+
   @outages.get(radio)?.last_end(now) else 0
 }
 

@@ -14,6 +14,11 @@ pub spec fn Span.has_ended(self, now: Int) -> Bool { @until is some(end) and end
 pub type Schedule { starts: List<Tick>, ends: List<Tick> }
   claim @starts.is_sorted() and @ends.is_sorted()
 
+  // A span starts before it ends.
+  claim every now: Int {
+    @ends.count(tick => tick <= now) <= @starts.count(tick => tick <= now - 1)
+  }
+
 pub fn Schedule.new(spans: [Span]) -> Schedule {
   claim every now: Int {
     result.has(now) == any span in spans { span.has(now) }
@@ -22,17 +27,37 @@ pub fn Schedule.new(spans: [Span]) -> Schedule {
     count_range(spans, span => span.has(now))
   }
 
-  Schedule {
-    starts: spans.map(span => span.from).sorted(),
-    ends: spans.filter_map(span => span.until).sorted(),
+  starts = spans.map(span => span.from).sorted()
+  ends = spans.filter_map(span => span.until).sorted()
+  prove every now: Int {
+    ends.count(tick => tick <= now) <= starts.count(tick => tick <= now - 1)
+  } by {
+    ended_spans_have_started(spans, now)
   }
+
+  Schedule { starts, ends }
 }
 
 // A tick is in some span if more of them have started than have ended.
 pub fn Schedule.has(self, now: Int) -> Bool { count_up_to(@starts, now) > count_up_to(@ends, now) }
 
 // The latest tick at which a span has ended.
-pub fn Schedule.last_end(self, now: Int) -> Tick? { @ends.get(count_up_to(@ends, now) - 1) }
+pub fn Schedule.last_end(self, now: Int) -> Tick? {
+  claim if result is some(end) { end <= now and @has(end - 1) } by {
+    counted_ticks_come_first(@ends, (result else 0) - 1)
+    counted_ticks_come_first(@ends, result else 0)
+  }
+
+  claim every tick in (result else 0)..=now {
+    if @has(tick) { @has(now) }
+  } by {
+    counted_ticks_come_first(@ends, tick)
+    prove count_up_to(@ends, tick) >= count_up_to(@ends, now)
+    prove count_up_to(@starts, tick) <= count_up_to(@starts, now)
+  }
+
+  @ends.get(count_up_to(@ends, now) - 1)
+}
 
 // Whether no span starts or ends after `first`, up to and including `last`.
 pub fn Schedule.is_steady(self, first: Int, last: Int) -> Bool {
