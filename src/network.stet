@@ -17,11 +17,15 @@ pub type Network {
   pub readonly scenario: read Scenario,
   coverage: Coverage,
   stations: Map<Point, Station>,
+  pub readonly clock: ProofOnly<Int> = proof_only(0),  // The tick of the latest packet.
 }
   claim every position, station in @stations { station.radio.position == position }
   claim covers(@coverage, @scenario)
   claim every _, station in @stations { knows_only_neighbors(station.radio, @scenario) }
   claim every _, station in @stations { knows_dependable_neighbors(station.radio, @scenario) }
+  claim every _, station in @stations { station.has_asked(@scenario) }
+  claim every _, station in @stations { station.knows_nothing_older(@scenario, @clock) }
+  claim every _, station in @stations { station.knows_all_who_answered(@scenario, @clock) }
 
 spec fn covers(coverage: Coverage, scenario: Scenario) -> Bool {
   coverage.range == scenario.range
@@ -47,6 +51,29 @@ spec fn Station.hears(self, other: Point, round: Int, scenario: Scenario) -> Boo
   scenario.carries_beacon(@radio.position, other, sent_at)
 }
 
+spec fn Station.has_asked(self, scenario: Scenario) -> Bool {
+  @next_round > @started_at / scenario.beacon_interval
+}
+
+spec fn Station.knows_nothing_older(self, scenario: Scenario, now: Int) -> Bool {
+  every other: Point {
+    if @radio.knows(other) {
+      scenario.is_heard_since(@radio.position, other, @started_at, now)
+    }
+  }
+}
+
+spec fn Station.knows_all_who_answered(self, scenario: Scenario, now: Int) -> Bool {
+  every other: Point {
+    if scenario.answer_stands(@radio.position, other, @started_at, now) { @radio.knows(other) }
+  }
+}
+
+// Whether the radio at `here` has `other` in its table.
+pub spec fn Network.knows(self, here: Point, other: Point) -> Bool {
+  @stations.get(here) is some(station) and station.radio.knows(other)
+}
+
 pub fn Network.new(scenario: Scenario) -> Network {
   Network {
     scenario,
@@ -58,8 +85,8 @@ pub fn Network.new(scenario: Scenario) -> Network {
 // Has the radio at `here` handle a packet, or returns none if it's down. Calls have to come in the
 // order of time.
 pub fn Network.hand_to(edit self, here: Point, packet: Packet, now: Int) -> Handling? {
-  proved require packet.walk?.came_from != here, now >= 0
-  claim identical(@scenario, old @scenario)
+  proved require packet.walk?.came_from != here, now >= 0, now >= @clock
+  claim identical(@scenario, old @scenario) and @clock == now
   claim (result is none) == not @scenario.faults.is_up(here, now)
   claim if result is some(handling) { handling.is_fair(here, packet) }
   claim if result is some(handling) and handling.decision is :forward(to, _) {
@@ -78,6 +105,25 @@ pub fn Network.hand_to(edit self, here: Point, packet: Packet, now: Int) -> Hand
     }
   }
 
+  // A radio that routes a packet knows nothing from before its crash, and everyone who answered as
+  // it restarted. At the tick of the restart, that's just the radios whose beacons reach it then.
+  claim if result is not none and here != packet.target and packet.hops_left > 0 {
+    start = @scenario.faults.started_at(here, now)
+    every other: Point {
+      (if @knows(here, other) { @scenario.is_heard_since(here, other, start, now) })
+        and (if @scenario.answer_stands(here, other, start, now) { @knows(here, other) })
+        and if now == start {
+          @knows(here, other) == @scenario.carries_beacon(here, other, now)
+        }
+    }
+  }
+
+  claim if result is some(handling) {
+    start = @scenario.faults.started_at(here, now)
+    every other in handling.silent { @scenario.is_heard_since(here, other, start, now) }
+  }
+
+  @clock = proof_only(now)
   faults = @scenario.faults
   if not faults.is_up(here, now) { return none }
 
@@ -100,10 +146,17 @@ pub fn Network.hand_to(edit self, here: Point, packet: Packet, now: Int) -> Hand
 // Delivers the beacons that the radio hasn't had yet, apart from any that it would have forgotten.
 fn Station.catch_up(edit self, scenario: Scenario, coverage: Coverage, now: Int) {
   proved require covers(coverage, scenario), knows_only_neighbors(@radio, scenario)
+  proved require 0 <= @started_at <= now
   claim @radio.position == old @radio.position and knows_only_neighbors(@radio, scenario)
   claim if old @next_round <= now / scenario.beacon_interval
       or knows_dependable_neighbors(old @radio, scenario) {
     knows_dependable_neighbors(@radio, scenario)
+  }
+
+  claim @started_at == old @started_at and @has_asked(scenario)
+  claim if (old self).knows_nothing_older(scenario, now) { @knows_nothing_older(scenario, now) }
+  claim if not (old self).has_asked(scenario) or (old self).knows_all_who_answered(scenario, now) {
+    @knows_all_who_answered(scenario, now)
   }
 
   // It learns every neighbor whose latest beacon got through, and none whose last three didn't.

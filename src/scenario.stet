@@ -37,6 +37,20 @@ pub spec fn Scenario.carries_beacon(self, here: Point, other: Point, sent_at: In
     and not @faults.is_beacon_lost(other, here, sent_at)
 }
 
+// Whether `here` has heard `other` as it started, or in a regular round since.
+pub spec fn Scenario.is_heard_since(self, here: Point, other: Point, start: Int, now: Int) -> Bool {
+  any tick in start..=now {
+    (tick == start or tick % @beacon_interval == 0) and @carries_beacon(here, other, tick)
+  }
+}
+
+// Whether `other` answered `here` at `start` and has been up since, with no regular round yet.
+pub spec fn Scenario.answer_stands(self, here: Point, other: Point, start: Int, now: Int) -> Bool {
+  @carries_beacon(here, other, start)
+    and now / @beacon_interval <= start / @beacon_interval
+    and every tick in start..=now { @faults.is_up(other, tick) }
+}
+
 // The name of the radio at a position, or the coordinates if there's none.
 pub fn Scenario.name(self, position: Point) -> Text {
   @names.get(position) else "({position.x}, {position.y})"

@@ -51,6 +51,7 @@ pub fn run(scenario: Scenario) -> List<Ending> {
         == 1
     }
 
+    invariant every journey in pending.items() { network.clock <= journey.now() }
     invariant is_heap(pending.items(), is_due_before)
     invariant if endings.last() is some(latest) {
       every journey in pending.items() { is_no_later(latest.journey, journey) }
@@ -136,8 +137,8 @@ fn is_due_before(a: Journey, b: Journey) -> Bool { (a.now(), a.number) < (b.now(
 // Takes one hop, or else returns the outcome.
 fn advance(edit journey: Journey, edit network: Network) -> Outcome? {
   proved require is_scripted(journey, network.scenario), is_possible(journey, network.scenario)
-  proved require is_greedy(journey, network.scenario)
-  claim identical(network.scenario, old network.scenario)
+  proved require is_greedy(journey, network.scenario), network.clock <= journey.now()
+  claim identical(network.scenario, old network.scenario) and network.clock == old journey.now()
   claim journey.number == old journey.number
   claim journey.now() == old journey.now() + if result is none { 1 } else { 0 }
   claim is_scripted(journey, network.scenario) and is_possible(journey, network.scenario)
