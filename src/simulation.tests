@@ -81,6 +81,24 @@ test "matches the model on maps that have every outcome, and repeated changes of
   expect seen.any(trip => trip.silences.size >= 2)
 }
 
+test "matches the model wherever a neighbor's fault falls around a restart" {
+  (a, b, c) = (at(0, 0), at(2, 0), at(1, 1))
+  (restart, from, length) = (each(2..=6), each(0..=7), each(1, 2, 12))
+  var world = World { radios: [a, b, c], range: 2, interval: 3, hop_limit: 9 }
+  world.crashes.push(Fault { radio: a, from: 1, until: restart })
+  fault = Fault { radio: b, from, until: from + length }
+  if each(true, false) { world.crashes.push(fault) } else { world.losses.push(fault) }
+
+  // With few packets, the answers and several rounds are delivered together.
+  for now in 0..24 by each(1, 11) {
+    for (source, target) in [(a, b), (b, a), (c, b)] {
+      world.sends.push(Send { source, target, at: now })
+    }
+  }
+
+  expect simulated_trips(world) == world.play()
+}
+
 // The model's floats can't judge a huge map, but stretching a map changes none of its decisions.
 test "paths are the same on a map that's stretched to the limits, and listed backward" (seed: u32) {
   for kind in Kind.all {

@@ -37,3 +37,17 @@ awk 'BEGIN {
 }' > script
 expect_totals "10000 packets: 0 delivered, 10000 failed"
 test "$(grep -c '^  on the map: no chain ' out)" = 10000
+
+# Each of 100,000 radios reboots twice, with no regular beacons after tick 0. Every row then
+# reports to one sink, by radios that know only what they've asked for.
+awk 'BEGIN {
+  print "range 1\nhops 1000\nbeacons every 1000000"
+  for (x = 0; x < 400; x++) for (y = 0; y < 250; y++) {
+    printf "radio r%d_%d %d %d\n", x, y, x, y
+    for (t = 1; t < 2000; t += 1000) {
+      printf "crash r%d_%d from %d until %d\n", x, y, t, t + 1
+      if (x == 399) printf "send r%d_%d to r0_0 at %d\n", x, y, t + 1
+    }
+  }
+}' > script
+expect_totals "500 packets: 500 delivered, 0 failed"
