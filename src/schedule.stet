@@ -44,15 +44,12 @@ pub fn Schedule.has(self, now: Int) -> Bool { count_up_to(@starts, now) > count_
 // The latest tick at which a span has ended.
 pub fn Schedule.last_end(self, now: Int) -> Tick? {
   claim if result is some(end) { end <= now and @has(end - 1) } by {
-    counted_ticks_come_first(@ends, (result else 0) - 1)
     counted_ticks_come_first(@ends, result else 0)
   }
 
   claim every tick in (result else 0)..=now {
     if @has(tick) { @has(now) }
   } by {
-    counted_ticks_come_first(@ends, tick)
-    prove count_up_to(@ends, tick) >= count_up_to(@ends, now)
     prove count_up_to(@starts, tick) <= count_up_to(@starts, now)
   }
 

@@ -35,6 +35,7 @@ proof fn farther_exit_leads(
     }
   } by {
     if exit_at(here, end, target, walk) is some(place) {
+      // An exit that's beyond the farther one is beyond the earlier best too.
       geometry.beyond_is_transitive(place, farther, best)
     }
   }
