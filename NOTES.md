@@ -11,7 +11,7 @@ None.
 4. Every packet ends in delivery or a recorded failure within its hop limit.
 5. A radio decides from its own position, its neighbors' and the packet, and from nothing else.
 6. When every radio knows its true neighbors, a packet with enough hops gets to any radio that a
-   chain of links leads to.
+   chain of links leads to, unless it's a `within` packet that's taken on the way.
 7. A packet is only passed between radios that are on the map, up and in range of each other.
 8. The reason that's given for a failure is true.
 9. As a radio restarts, it knows just the working radios in range whose beacons reach it at that
@@ -19,11 +19,19 @@ None.
 10. No radio says that it knew of no neighbor if one is in range that never crashes and never loses
     a beacon to it, however often the radio itself has restarted.
 11. Asking for beacons changes nothing that's printed for a script in which no radio restarts.
+12. No `within` packet is delivered outside its distance, or passed on or dropped by a working radio
+    inside it.
+13. With true tables and enough hops, a `near` packet whose sender has a neighbor ends at the nearest
+    radio that a chain of links leads to, so connected senders all reach the same one. Likewise, a
+    `within` packet arrives whenever a chain leads inside its distance.
+
+Rules 1 to 11 cover `within` and `near` packets too. Their destination is their place.
 
 ## Other rules
 - With stale tables, a packet may fail although there's a route. A radio sets a link aside for a
   crashed neighbor until it notices the crash, so one crash can fail a walk among five radios.
-- A packet for a map position is delivered only to a radio that stands exactly there.
+- A packet for a map position, with neither `within` nor `near`, is delivered only to a radio that
+  stands exactly there.
 - Two radios can't share a position.
 - Coordinates stay within a billion either side of 0.
 - Of two neighbors that are equally near the destination, the one with the smaller x gets the packet,
@@ -36,6 +44,17 @@ None.
   or a crash.
 - A walk has covered its whole boundary when it's about to take that boundary's first link again. It's
   going in circles when it's about to repeat the latest of that boundary's 2nd, 4th, 8th … links.
+- A walk's best radio is the nearest that has held the packet on that walk, counting where it got
+  stuck and the present holder. Ties go to the smaller x and then the smaller y, as they do for the
+  map's nearest working radio.
+- A radio that finds the whole boundary walked takes a `near` packet if it's the best. Otherwise it
+  starts a second round of the same detour, on that boundary's first link, counting links afresh. If
+  that link doesn't answer, no round has begun, and the radio decides again without it.
+- On a second round, the best radio takes the packet as soon as it holds it, even if it knows no
+  neighbor. Walking a whole boundary again fails, and so does going in circles on either round.
+- A change of boundary keeps a walk's best radio and its round. A strictly closer radio ends the walk
+  on either round, and the next walk starts afresh.
+- A sender that knows no neighbor drops a `near` packet, unless it stands exactly at the place.
 - Within a tick, crashes and restarts come first, then beacons, whether regular or asked for, then
   packets in the script's order. So two radios that restart together can learn each other.
 - A radio restarts at the first tick when it's up again, so crashes that overlap or touch make one
@@ -52,7 +71,9 @@ None.
 - A radio deals with a packet one tick after it's passed on. If it has crashed by then, the packet is
   lost, even at its destination.
 - Only beacons teach a radio its neighbors, and only beacons are lost. Packets never collide.
-- A packet that arrives on its last hop is delivered.
+- A radio that would take a packet without trying any neighbor does so even with no hops left. One
+  that would first have to try a neighbor, even a crashed one, says that the hop limit ran out.
+- An `on the map` line is about the packet's last tick and last holder. A holder that's down gets none.
 - A script's lines end with LF or CR LF. A CR alone ends neither a line nor a comment.
 - Numbers are printed as plain digits, with no commas.
 - A radio's name is one word, with no `#` or control characters. A name or a setting can't be given
