@@ -4,11 +4,12 @@ must not panic
 
 part walk_rules, proofs/forwarding
 
+import ./aims { Aim }
 import ./geometry { Crossing, Point, Sweep, is_closer, squared_distance }
 import ./laps { Lap, Link }
 import ./links
 
-pub data Packet { target: Point, hops_left: Size, walk: Walk? = none }
+pub data Packet { target: Point, aim: Aim = :exact, hops_left: Size, walk: Walk? = none }
 
 // What a packet carries while it follows a boundary.
 pub data Walk {
@@ -68,11 +69,11 @@ pub fn decide(here: Point, neighbors: [Point], packet: Packet) -> Decision {
     }
   }
 
-  if here == packet.target { return :deliver }
+  if packet.aim.is_met(here, packet.target) { return :deliver }
   if packet.hops_left == 0 { return :drop(:out_of_hops) }
   nearest = nearest_to(packet.target, neighbors) else return :drop(:no_neighbors)
 
-  spent = Packet { target: packet.target, hops_left: packet.hops_left - 1 }
+  spent = Packet { target: packet.target, aim: packet.aim, hops_left: packet.hops_left - 1 }
   if packet.walk is some(walk) and not is_closer(here, walk.stuck_at, packet.target) {
     continue_walk(here, links.kept(here, neighbors), spent, walk)
   } else if is_closer(nearest, here, packet.target) {

@@ -178,3 +178,10 @@ test "with true tables every route is found, on scattered maps" (seed: u32, is_h
 
   check_trips(radios, rng.between(4, 20) * scale * scale, targets + radios.first_items(10))
 }
+
+test "a radio inside the distance takes a packet, even with no hops and no neighbors" {
+  spent = Packet { target: at(10, 0), aim: :within(5), hops_left: 0 }
+  expect decide(at(7, 4), [], spent) == :deliver
+  expect decide(at(7, 4), [at(10, 0)], Packet { ..spent, hops_left: 5 }) == :deliver
+  expect decide(at(5, 1), [at(10, 0)], spent) == :drop(:out_of_hops)
+}

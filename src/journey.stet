@@ -59,7 +59,8 @@ spec fn has_walked(source: Point, hops: [Hop], stuck_at: Point, link: Link) -> B
 }
 
 pub fn Journey.new(number: Int, send: Send, hop_limit: Size) -> Journey {
-  Journey { number, send, hop_limit, packet: Packet { target: send.target, hops_left: hop_limit } }
+  packet = Packet { target: send.target, aim: send.aim, hops_left: hop_limit }
+  Journey { number, send, hop_limit, packet }
 }
 
 // The radio that has the packet.

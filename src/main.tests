@@ -435,3 +435,67 @@ test "a neighbor that was learned by asking is forgotten at once if it's silent"
       """,
   )
 }
+
+const lake = """
+  range 5
+  radio A -4 0
+  radio B 0 0
+  radio C 0 5
+  radio D 4 8
+  radio E 8 5
+  radio F 8 0
+  radio G 12 0
+  radio H 0 -5
+  radio K 4 -8
+  radio J 8 -5
+  """
+
+test "the first radio inside the distance takes a packet, even its sender" with scenarios {
+  expect_report(
+    """
+      {lake}
+      send A to 11 4 within 5 at 0
+      send A to G within 4 at 0
+      send A to G within 12 at 0
+      send F to G within 4 at 0
+      send A to G within 0 at 0
+      send A to 1000000000 -1000000000 within 9223372036854775807 at 0
+      """,
+    """
+      packet 1: A to within 5 of (11, 4), sent at tick 0
+        path: A B C D E
+        delivered to E at tick 4 after 4 hops (squared distance 10)
+
+      packet 2: A to within 4 of G, sent at tick 0
+        path: A B C D E F
+        detour: stuck at B, walked B C D, closer at D (squared distance 128 < 144)
+        delivered to F at tick 5 after 5 hops (squared distance 16)
+
+      packet 3: A to within 12 of G, sent at tick 0
+        path: A B
+        delivered to B at tick 1 after 1 hop (squared distance 144)
+
+      packet 4: F to within 4 of G, sent at tick 0
+        path: F
+        delivered to F at tick 0 after 0 hops (squared distance 16)
+
+      packet 5: A to within 0 of G, sent at tick 0
+        path: A B C D E F G
+        detour: stuck at B, walked B C D, closer at D (squared distance 128 < 144)
+        delivered to G at tick 6 after 6 hops (squared distance 0)
+
+      packet 6: A to within 9223372036854775807 of (1000000000, -1000000000), sent at tick 0
+        path: A
+        delivered to A at tick 0 after 0 hops (squared distance 2000000008000000016)
+
+      6 packets: 6 delivered, 0 failed
+      """,
+  )
+}
+
+test "a negative distance is refused" with scenarios {
+  scenarios.run(main, autostart: false, () => {
+    refusal = run_command("", input: "range 5\nradio A 0 0\nsend A to 3 4 within -1 at 0\n")
+    expect refusal.exit_code == 1 and refusal.stdout == "" and refusal.stderr.contains("-1")
+  })
+}

@@ -128,7 +128,7 @@ pub fn Network.hand_to(edit self, here: Point, packet: Packet, now: Int) -> Hand
   if not faults.is_up(here, now) { return none }
 
   // A packet that goes no farther needs no table, so a busy sink's restarts cost nothing.
-  if here == packet.target or packet.hops_left == 0 {
+  if packet.aim.is_met(here, packet.target) or packet.hops_left == 0 {
     return Handling { decision: forwarding.decide(here, [], packet), silent: [] }
   }
 

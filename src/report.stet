@@ -1,4 +1,5 @@
 // The text that the command prints.
+import ./aims { Aim }
 import ./geometry { Point, is_closer, squared_distance }
 import ./journey { Hop, Journey, Outcome }
 import ./scenario { Scenario }
@@ -24,7 +25,7 @@ pub fn text(scenario: Scenario, endings: [Ending]) -> Text {
 
 // The report says whether there was a route only for a packet that a radio dropped.
 fn question_about(ending: Ending) -> Question? {
-  if ending.outcome is not :dropped(_) { return none }
+  if ending.outcome is not :dropped(_) or ending.journey.send.aim is not :exact { return none }
   journey = ending.journey
   Question { from: journey.holder(), target: journey.send.target, at: journey.now() }
 }
@@ -41,7 +42,7 @@ fn counted(count: Int, noun: Str) -> Text { "{count} {noun}{if count == 1 { "" }
 fn paragraph(scenario: Scenario, ending: Ending) -> Text {
   journey = ending.journey
   send = journey.send
-  (source, target) = (scenario.name(send.source), scenario.name(send.target))
+  (source, target) = (scenario.name(send.source), destination(scenario, send.target, send.aim))
   var out = "packet {journey.number + 1}: {source} to {target}, sent at tick {send.at}\n"
   out.add("  path: {path(scenario, send.source, journey.hops)}\n")
 
@@ -60,8 +61,19 @@ fn paragraph(scenario: Scenario, ending: Ending) -> Text {
   time = "at tick {journey.now()} after {counted(journey.hops.size, "hop")}"
   if failure_reason(ending.outcome, scenario.name(journey.holder())) is some(reason) {
     out + "  failed {time}: {reason}\n"
-  } else {
+  } else if send.aim is :exact {
     out + "  delivered {time}\n"
+  } else {
+    gap = squared_distance(journey.holder(), send.target)
+    out + "  delivered to {scenario.name(journey.holder())} {time} (squared distance {gap})\n"
+  }
+}
+
+fn destination(scenario: Scenario, target: Point, aim: Aim) -> Text {
+  place = scenario.name(target)
+  match aim {
+    :exact => place
+    :within(distance) => "within {distance} of {place}"
   }
 }
 

@@ -1,4 +1,5 @@
 // Everything that a run is given.
+import ./aims { Aim }
 import ./faults { Faults }
 import ./geometry { Point }
 import ./schedule { Tick }
@@ -14,7 +15,7 @@ pub data Scenario {
   sends: List<Send> = [],
 }
 
-pub data Send { source: Point, target: Point, at: Tick }
+pub data Send { source: Point, target: Point, aim: Aim = :exact, at: Tick }
 
 // Whether `other` is another radio on the map, within range of `here`.
 pub spec fn Scenario.is_neighbor(self, here: Point, other: Point) -> Bool {

@@ -1,4 +1,5 @@
 // Reads a scenario from a script, in which each line is a few words. README.md lists them.
+import ./aims { Aim }
 import ./faults { Crash, Faults, Loss }
 import ./geometry { Coordinate, Point }
 import ./scenario { Positive, Scenario, Send }
@@ -18,6 +19,8 @@ table Keyword | usage: Str {
   crash       | "crash NAME from TICK [until TICK]"
   lose        | "lose NAME [to NAME] from TICK [until TICK]"
 }
+
+const place_usage = "where PLACE is NAME or X Y"
 
 type Reader {
   scenario: Scenario,
@@ -73,8 +76,17 @@ fn Reader.read_line(edit self, words: [Str]) {
     }
     ["hops", limit] => @scenario.hop_limit = number(limit, "the hop limit", 0, Size.largest())
     ["radio", name, x, y] => @place(name, point(x, y))
-    ["send", source, "to", target, "at", at] => @send(source, @find(target), at)
-    ["send", source, "to", x, y, "at", at] => @send(source, point(x, y), at)
+    ["send", source, "to", target, "at", at] => @send(source, @find(target), :exact, at)
+    ["send", source, "to", x, y, "at", at] => @send(source, point(x, y), :exact, at)
+    ["send", source, "to", target, "within", distance, "at", at] => {
+      @send(source, @find(target), aim_within(distance), at)
+    }
+    ["send", source, "to", x, y, "within", distance, "at", at] => {
+      @send(source, point(x, y), aim_within(distance), at)
+    }
+    ["send", _, "to", _, ..] if words[4..].has("within") => {
+      fail BadLine { message: "expected send NAME to PLACE within DISTANCE at TICK, {place_usage}" }
+    }
     ["crash", name, "from", ..] => {
       @crashes.push(Crash { radio: @find(name), span: span(words[3..], keyword) })
     }
@@ -113,8 +125,8 @@ fn Reader.place(edit self, name: Str, position: Point) {
   @scenario.names[position] = name
 }
 
-fn Reader.send(edit self, source: Str, target: Point, at: Str) {
-  @scenario.sends.push(Send { source: @find(source), target, at: tick(at) })
+fn Reader.send(edit self, source: Str, target: Point, aim: Aim, at: Str) {
+  @scenario.sends.push(Send { source: @find(source), target, aim, at: tick(at) })
 }
 
 fn Reader.find(self, name: Str) -> Point {
@@ -139,6 +151,8 @@ fn point(x: Str, y: Str) -> Point { Point { x: coordinate(x), y: coordinate(y) }
 fn coordinate(word: Str) -> Coordinate {
   number(word, "a coordinate", -geometry.max_coordinate, geometry.max_coordinate)
 }
+
+fn aim_within(word: Str) -> Aim { :within(number(word, "a distance", 0, Int.max_value())) }
 
 fn tick(word: Str) -> Tick { number(word, "a tick", 0, max_tick) }
 

@@ -75,3 +75,18 @@ test "no setting can be given twice" {
   line = each("range 1", "beacons every 1", "hops 1")
   expect parse("{line}\n{line}") fails Mistake { line: 2, .. }
 }
+
+test "a distance is whole, from 0 to the largest range" {
+  expect complaint("send A to A within 0 at 0") == "none"
+  expect complaint("send A to 3 4 within 9223372036854775807 at 0") == "none"
+  word = each("-1", "1.5", "9223372036854775808")
+  expect complaint("send A to 3 4 within {word} at 0")
+    == "a distance has to be a whole number from 0 to 9223372036854775807, not {word}"
+}
+
+test "a send that's the wrong shape is shown the form that it was meant to have" {
+  expect complaint("send A to A")
+    == "expected send NAME to NAME at TICK, or send NAME to X Y at TICK"
+  expect complaint("send A to A at 0 within 3")
+    == "expected send NAME to PLACE within DISTANCE at TICK, where PLACE is NAME or X Y"
+}

@@ -63,6 +63,13 @@ test "matches a model that takes every tick in turn" (seed: u32) {
   }
 }
 
+test "matches the model with packets of every kind" (seed: u32) {
+  for kind in Kind.all {
+    world = worlds.draw_with_aims(kind, seed)
+    expect simulated_trips(world) == world.play()
+  }
+}
+
 // Generated seeds may miss the rare cases, so these are fixed.
 test "matches the model on maps that have every outcome, and repeated changes of boundary" {
   var seen = List<Trip>()

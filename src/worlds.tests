@@ -1,6 +1,7 @@
 // Drawn scenarios, and a plain simulation of them that takes every tick in turn and sends every
 // beacon. Like model.tests, which makes its decisions, it calls none of the program's code.
 import random { Rng }
+import ./aims { Aim }
 import ./geometry { Point }
 import ./journey { Hop, Outcome, Silence }
 import ./maps { at, grid, in_range, squared_gap }
@@ -96,6 +97,10 @@ fn World.step(
   here = trip.holder()
   if not @is_up(here, now) { return :holder_down }
   if here == trip.send.target { return :delivered }
+  if trip.send.aim is :within(limit) and squared_gap(here, trip.send.target) <= limit * limit {
+    return :delivered
+  }
+
   if trip.hops.size == @hop_limit { return :dropped(:out_of_hops) }
 
   loop {
@@ -123,7 +128,13 @@ pub fn World.script(self) -> Text {
   for crash in @crashes { text += "crash {crash.words()}\n" }
   for loss in @losses { text += "lose {loss.words()}\n" }
   for send in @sends {
-    text += "send {name(send.source)} to {send.target.x} {send.target.y} at {send.at}\n"
+    place = "{send.target.x} {send.target.y}"
+    words = match send.aim {
+      :exact => "to {place}"
+      :within(distance) => "to {place} within {distance}"
+    }
+
+    text += "send {name(send.source)} {words} at {send.at}\n"
   }
 
   text
@@ -144,6 +155,17 @@ pub fn draw(kind: Kind, seed: Int) -> World {
     :scattered => scattered(edit rng)
     :lakeside => lakeside(edit rng)
   }
+}
+
+// The same map and faults, with packets of every kind.
+pub fn draw_with_aims(kind: Kind, seed: Int) -> World {
+  var world = draw(kind, seed), rng = random.new(seed)
+  for edit send in world.sends {
+    choices: List<Aim> = [:exact, :within(rng.below(2 * world.range))]
+    send.aim = choices[rng.below(choices.size)]
+  }
+
+  world
 }
 
 // Ties, straight lines and low hop limits, with tables that keep changing.
