@@ -8,11 +8,12 @@ pub type Distance = Int where it >= 0
 pub type Aim =
   | exact             // The radio that stands at the place.
   | within(Distance)  // The first that holds it at most this far from the place.
+  | nearest           // The one at the place, or else the best that a boundary walk finds.
 
 // Whether a radio at `here` takes the packet just because of where it stands.
 pub fn Aim.is_met(self, here: Point, target: Point) -> Bool {
   match self {
-    :exact => here == target
+    :exact | :nearest => here == target
     :within(distance) => squared_distance(here, target) <= i128(distance) * distance
   }
 }

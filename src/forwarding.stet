@@ -17,6 +17,8 @@ pub data Walk {
   came_from: Point,
   entered_at: Crossing,  // Where the line from stuck_at to the target enters the current gap.
   lap: Lap,
+  best: Point,  // The nearest radio that has passed the packet on in this walk.
+  is_second_round: Bool = false,
 }
 
 pub type Failure =
@@ -69,20 +71,49 @@ pub fn decide(here: Point, neighbors: [Point], packet: Packet) -> Decision {
     }
   }
 
-  if packet.aim.is_met(here, packet.target) { return :deliver }
+  if takes(here, neighbors, packet) { return :deliver }
   if packet.hops_left == 0 { return :drop(:out_of_hops) }
   nearest = nearest_to(packet.target, neighbors) else return :drop(:no_neighbors)
 
   spent = Packet { target: packet.target, aim: packet.aim, hops_left: packet.hops_left - 1 }
   if packet.walk is some(walk) and not is_closer(here, walk.stuck_at, packet.target) {
-    continue_walk(here, links.kept(here, neighbors), spent, walk)
+    best = nearer(here, walk.best, packet.target)
+    continue_walk(here, links.kept(here, neighbors), spent, Walk { ..walk, best })
   } else if is_closer(nearest, here, packet.target) {
     :forward(nearest, spent)
   } else {
     // The boundary to follow is the one around the gap that lies toward the target.
-    start = Entrance { toward: packet.target, at: geometry.start_of_line }
-    enter_gap(here, links.kept(here, neighbors), spent, stuck_at: here, entrance: start)
+    to = next_link(here, links.kept(here, neighbors), after: packet.target)
+    lap = Lap.new(Link { from: here, to }, spent.hops_left)
+    entered_at = geometry.start_of_line
+    walk = Walk { stuck_at: here, came_from: here, entered_at, lap, best: here }
+    :forward(to, Packet { ..spent, walk })
   }
+}
+
+// Whether the radio takes the packet, for which it needs no hop.
+fn takes(here: Point, neighbors: [Point], packet: Packet) -> Bool {
+  if packet.aim.is_met(here, packet.target) { return true }
+  walk = walk_led_by(here, packet) else return false
+  if walk.is_second_round { return true }
+  if here != walk.lap.first_link.from or neighbors.is_empty() { return false }
+
+  kept = links.kept(here, neighbors)
+  next_gap(here, kept, packet.target, walk) is none
+    and next_link(here, kept, after: walk.came_from) == walk.lap.first_link.to
+}
+
+// The walk of a packet for the nearest radio, if it goes on here and this radio is its best.
+fn walk_led_by(here: Point, packet: Packet) -> Walk? {
+  if packet.aim is not :nearest { return none }
+  walk = try packet.walk
+  if is_closer(here, walk.stuck_at, packet.target) { return none }
+  if nearer(here, walk.best, packet.target) == here { walk } else { none }
+}
+
+// If this is false, the decision is the same whatever neighbors the radio knows.
+pub fn needs_table(here: Point, packet: Packet) -> Bool {
+  not takes(here, [], packet) and (packet.hops_left > 0 or walk_led_by(here, packet) is not none)
 }
 
 // A packet is free unless it's on a walk, and no closer than where it got stuck.
@@ -113,37 +144,43 @@ pub spec fn is_preferred(chosen: Point, other: Point, target: Point) -> Bool {
 }
 
 fn nearest_to(target: Point, neighbors: [Point]) -> Point? {
-  neighbors.min_by(neighbor => (squared_distance(neighbor, target), neighbor.x, neighbor.y))
+  neighbors.min_by(neighbor => rank(neighbor, target))
+}
+
+pub fn nearer(a: Point, b: Point, target: Point) -> Point {
+  if rank(a, target) <= rank(b, target) { a } else { b }
+}
+
+fn rank(radio: Point, target: Point) -> (Int, Int, Int) {
+  (squared_distance(radio, target), radio.x, radio.y)
 }
 
 // A way into a gap, which lies just counterclockwise of the direction `toward`.
 data Entrance { toward: Point, at: Crossing }
 
-fn enter_gap(
-  here: Point,
-  kept: [Point],
-  packet: Packet,
-  stuck_at: Point,
-  entrance: Entrance,
-) -> Decision {
-  proved require not kept.is_empty()
-
-  to = next_link(here, kept, after: entrance.toward)
-  lap = Lap.new(Link { from: here, to }, packet.hops_left)
-  walk = Walk { stuck_at, came_from: here, entered_at: entrance.at, lap }
-  :forward(to, Packet { ..packet, walk })
+// Passes the packet along a link that becomes the walk's first, and counts links afresh.
+fn start_lap(link: Link, packet: Packet, walk: Walk) -> Decision {
+  lap = Lap.new(link, packet.hops_left)
+  :forward(link.to, Packet { ..packet, walk: Walk { ..walk, came_from: link.from, lap } })
 }
 
 fn continue_walk(here: Point, kept: [Point], packet: Packet, walk: Walk) -> Decision {
   proved require not kept.is_empty()
 
   if next_gap(here, kept, packet.target, walk) is some(entrance) {
-    return enter_gap(here, kept, packet, walk.stuck_at, entrance)
+    first_link = Link { from: here, to: next_link(here, kept, after: entrance.toward) }
+    return start_lap(first_link, packet, Walk { ..walk, entered_at: entrance.at })
   }
 
   to = next_link(here, kept, after: walk.came_from)
   link = Link { from: here, to }
-  if link == walk.lap.first_link { return :drop(:no_way_closer) }
+  if link == walk.lap.first_link {
+    if packet.aim is not :nearest or walk.is_second_round { return :drop(:no_way_closer) }
+
+    // The best radio would have taken the packet, so it's somewhere back along the walk.
+    return start_lap(link, packet, Walk { ..walk, is_second_round: true })
+  }
+
   if link == walk.lap.checkpoint { return :drop(:circling) }
 
   lap = walk.lap.extended(link, packet.hops_left)

@@ -61,7 +61,8 @@ test "a walk in a straight line turns back at a dead end, and passes where it go
 
 test "a point that's exactly as close doesn't end a walk" {
   lap = Lap.new(Link { from: at(5, 0), to: at(5, 1) }, 6)
-  walk = Walk { stuck_at: at(5, 0), came_from: at(5, 1), entered_at: geometry.start_of_line, lap }
+  (stuck_at, entered_at) = (at(5, 0), geometry.start_of_line)
+  walk = Walk { stuck_at, came_from: at(5, 1), entered_at, lap, best: stuck_at }
 
   neighbors = [at(5, 1), at(8, 3)]
   expect decide(at(6, 3), neighbors, Packet { ..packet, walk }) is :forward(_, tied)
@@ -98,7 +99,8 @@ test "a walk doesn't move to the same gap twice" {
 fn step_beside_line(others: [Point]) -> (Point, Int) {
   came_from = at(0, 61)
   lap = Lap.new(Link { from: at(0, 0), to: came_from }, 6)
-  walk = Walk { stuck_at: at(0, 0), came_from, entered_at: geometry.start_of_line, lap }
+  stuck_at = at(0, 0)
+  walk = Walk { stuck_at, came_from, entered_at: geometry.start_of_line, lap, best: stuck_at }
   held = Packet { target: at(100, 0), hops_left: 5, walk }
   :forward(to, next) = decide(at(20, 61), others + [came_from], held) else panic("it goes on")
   entered_at = next.walk?.entered_at else panic("it's still walking")

@@ -499,3 +499,86 @@ test "a negative distance is refused" with scenarios {
     expect refusal.exit_code == 1 and refusal.stdout == "" and refusal.stderr.contains("-1")
   })
 }
+
+test "a packet for the nearest radio is taken after a whole boundary, or at the place"
+    with scenarios {
+  expect_report(
+    """
+      {lake}
+      send A near 5 0 at 0
+      send G near 5 0 at 0
+      send A near G at 0
+      send A near 30 1 at 0
+      """,
+    """
+      packet 1: A to the radio nearest (5, 0), sent at tick 0
+        path: A B C D E F J K H B C D E F
+        detour: stuck at B, walked B C D E F, closer at F (squared distance 9 < 25)
+        detour: stuck at F, walked F J K H B C D E F, never closer (squared distance 9)
+        delivered to F at tick 13 after 13 hops (squared distance 9)
+
+      packet 2: G to the radio nearest (5, 0), sent at tick 0
+        path: G F J K H B C D E F
+        detour: stuck at F, walked F J K H B C D E F, never closer (squared distance 9)
+        delivered to F at tick 9 after 9 hops (squared distance 9)
+
+      packet 3: A to the radio nearest G, sent at tick 0
+        path: A B C D E F G
+        detour: stuck at B, walked B C D, closer at D (squared distance 128 < 144)
+        delivered to G at tick 6 after 6 hops (squared distance 0)
+
+      packet 4: A to the radio nearest (30, 1), sent at tick 0
+        path: A B C D E F G F E D C B A B H K J F G
+        detour: stuck at B, walked B C D, closer at D (squared distance 725 < 901)
+        detour: stuck at G, walked G F E D C B A B H K J F G, never closer (squared distance 325)
+        delivered to G at tick 18 after 18 hops (squared distance 325)
+
+      4 packets: 4 delivered, 0 failed
+      """,
+  )
+}
+
+const square = "range 4\nradio A 0 0\nradio B 4 0\nradio C 4 4\nradio D 0 4"
+
+test "a second round takes every sender's packet to the same one of equally near radios"
+    with scenarios {
+  expect_report(
+    """
+      {square}
+      # All four are equally near the middle, and two are equally near (4, 2).
+      send A near 2 2 at 0
+      send B near 2 2 at 0
+      send C near 2 2 at 0
+      send D near 2 2 at 0
+      send D near 4 2 at 0
+      """,
+    """
+      packet 1: A to the radio nearest (2, 2), sent at tick 0
+        path: A D C B A
+        detour: stuck at A, walked A D C B A, never closer (squared distance 8)
+        delivered to A at tick 4 after 4 hops (squared distance 8)
+
+      packet 2: B to the radio nearest (2, 2), sent at tick 0
+        path: B A D C B A
+        detour: stuck at B, walked B A D C B A, never closer (squared distance 8)
+        delivered to A at tick 5 after 5 hops (squared distance 8)
+
+      packet 3: C to the radio nearest (2, 2), sent at tick 0
+        path: C B A D C B A
+        detour: stuck at C, walked C B A D C B A, never closer (squared distance 8)
+        delivered to A at tick 6 after 6 hops (squared distance 8)
+
+      packet 4: D to the radio nearest (2, 2), sent at tick 0
+        path: D C B A D C B A
+        detour: stuck at D, walked D C B A D C B A, never closer (squared distance 8)
+        delivered to A at tick 7 after 7 hops (squared distance 8)
+
+      packet 5: D to the radio nearest (4, 2), sent at tick 0
+        path: D C D A B C D A B
+        detour: stuck at C, walked C D A B C D A B, never closer (squared distance 4)
+        delivered to B at tick 8 after 8 hops (squared distance 4)
+
+      5 packets: 5 delivered, 0 failed
+      """,
+  )
+}

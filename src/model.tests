@@ -10,9 +10,35 @@ pub data Detour {
   stuck_at: Point,
   entered_at: F64 = 0.0,             // The fraction of the way from stuck_at to the target.
   links: List<(Point, Point)> = [],  // Those walked on the current boundary.
+  holders: List<Point> = [],         // Those that have passed the packet on, on any boundary.
+  round: Int = 1,
 }
 
-pub type Move = pass(to: Point, Detour?) | give_up(Failure)
+pub type Move = pass(to: Point, Detour?) | keep | give_up(Failure)
+
+// Of radios that are equally near, the one with the smaller x, and then the smaller y.
+pub fn nearest(radios: [Point], target: Point) -> Point {
+  from_west = radios.sorted_by(other => other.y).sorted_by(other => other.x)
+  from_west.sorted_by(other => squared_gap(other, target))[0]
+}
+
+// What a radio that isn't at the target would do with a packet for the nearest one, given a hop.
+pub fn next_move_near(here: Point, known: [Point], target: Point, detour: Detour?) -> Move {
+  plain = next_move(here, known, target, detour)
+  current = detour else return plain
+  if squared_gap(here, target) < squared_gap(current.stuck_at, target) { return plain }
+
+  is_best = nearest(current.holders + [here], target) == here
+  if current.round == 2 {
+    return if is_best { :keep } else { plain }
+  }
+
+  if plain != :give_up(:no_way_closer) { return plain }
+  if is_best { return :keep }
+
+  first = current.links[0]
+  :pass(first.1, Detour { ..current, links: [first], holders: current.holders + [here], round: 2 })
+}
 
 // The packet isn't at its target, and has hops left.
 pub fn next_move(here: Point, known: [Point], target: Point, detour: Detour?) -> Move {
@@ -28,8 +54,7 @@ pub fn next_move(here: Point, known: [Point], target: Point, detour: Detour?) ->
     return turn(here, kept_ends(here, known), target, Detour { stuck_at: here })
   }
 
-  from_west = closer.sorted_by(other => other.y).sorted_by(other => other.x)
-  :pass(from_west.sorted_by(other => squared_gap(other, target))[0], none)
+  :pass(nearest(closer, target), none)
 }
 
 fn walk_on(here: Point, ends: [Point], target: Point, detour: Detour) -> Move {
@@ -38,7 +63,7 @@ fn walk_on(here: Point, ends: [Point], target: Point, detour: Detour) -> Move {
     .filter(end => squared_gap(end, target) >= squared_gap(stuck_at, target))
     .filter_map(end => fraction_cut(stuck_at, target, here, end).map(fraction => (end, fraction)))
   if exits.max_by(exit => exit.1) is some((end, fraction)) and fraction > detour.entered_at {
-    return turn(here, ends, end, Detour { stuck_at, entered_at: fraction })
+    return turn(here, ends, end, Detour { ..detour, entered_at: fraction, links: [] })
   }
 
   came_from = detour.links[detour.links.size - 1].0
@@ -54,7 +79,11 @@ fn walk_on(here: Point, ends: [Point], target: Point, detour: Detour) -> Move {
 
 fn turn(here: Point, ends: [Point], after: Point, detour: Detour) -> Move {
   to = first_counterclockwise(here, ends, after)
-  :pass(to, Detour { ..detour, links: detour.links + [(here, to)] })
+  :pass(to, Detour {
+    ..detour,
+    links: detour.links + [(here, to)],
+    holders: detour.holders + [here],
+  })
 }
 
 // By Pythagoras and Thales, this sum tells whether a point is outside a link's circle.

@@ -127,8 +127,8 @@ pub fn Network.hand_to(edit self, here: Point, packet: Packet, now: Int) -> Hand
   faults = @scenario.faults
   if not faults.is_up(here, now) { return none }
 
-  // A packet that goes no farther needs no table, so a busy sink's restarts cost nothing.
-  if packet.aim.is_met(here, packet.target) or packet.hops_left == 0 {
+  // A packet that goes no farther seldom needs a table, so a busy sink's restarts cost nothing.
+  if not forwarding.needs_table(here, packet) {
     return Handling { decision: forwarding.decide(here, [], packet), silent: [] }
   }
 

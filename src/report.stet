@@ -74,6 +74,7 @@ fn destination(scenario: Scenario, target: Point, aim: Aim) -> Text {
   match aim {
     :exact => place
     :within(distance) => "within {distance} of {place}"
+    :nearest => "the radio nearest {place}"
   }
 }
 

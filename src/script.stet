@@ -87,6 +87,14 @@ fn Reader.read_line(edit self, words: [Str]) {
     ["send", _, "to", _, ..] if words[4..].has("within") => {
       fail BadLine { message: "expected send NAME to PLACE within DISTANCE at TICK, {place_usage}" }
     }
+    ["send", source, "near", target, "at", at] => @send(source, @find(target), :nearest, at)
+    ["send", source, "near", x, y, "at", at] => @send(source, point(x, y), :nearest, at)
+    ["send", _, "near", _, ..] if words[4..].has("within") => {
+      fail BadLine { message: "a packet for the nearest radio can't have within" }
+    }
+    ["send", _, "near", ..] => {
+      fail BadLine { message: "expected send NAME near PLACE at TICK, {place_usage}" }
+    }
     ["crash", name, "from", ..] => {
       @crashes.push(Crash { radio: @find(name), span: span(words[3..], keyword) })
     }

@@ -90,3 +90,28 @@ test "a send that's the wrong shape is shown the form that it was meant to have"
   expect complaint("send A to A at 0 within 3")
     == "expected send NAME to PLACE within DISTANCE at TICK, where PLACE is NAME or X Y"
 }
+
+test "a packet for the nearest radio has a place and a tick, and no distance" {
+  expect complaint("send A near A within 3 at 0")
+    == "a packet for the nearest radio can't have within"
+  expect complaint("send A near 1 2 within 3 at 0")
+    == "a packet for the nearest radio can't have within"
+  expect complaint("send A near Z at 0") == "there's no radio named Z"
+  expect complaint("send A near A")
+    == "expected send NAME near PLACE at TICK, where PLACE is NAME or X Y"
+}
+
+test "radios can be named after the words of a send" {
+  parsed = parse("""
+    range 1
+    radio near 0 0
+    radio within 1 0
+    send near to within at 0
+    send within near near at 0
+    send near near within at 0
+    send within to within within 2 at 0
+    """)
+
+  expect parsed.sends.map(send => (send.source.x, send.target.x, send.aim))
+    == [(0, 1, :exact), (1, 0, :nearest), (0, 1, :nearest), (1, 1, :within(2))]
+}

@@ -101,13 +101,22 @@ fn World.step(
     return :delivered
   }
 
-  if trip.hops.size == @hop_limit { return :dropped(:out_of_hops) }
-
   loop {
-    match model.next_move(here, missed.keys(), trip.send.target, detour) {
+    move = if trip.send.aim is :nearest {
+      model.next_move_near(here, missed.keys(), trip.send.target, detour)
+    } else {
+      model.next_move(here, missed.keys(), trip.send.target, detour)
+    }
+
+    if move != :keep and trip.hops.size == @hop_limit { return :dropped(:out_of_hops) }
+    match move {
+      :keep => return :delivered
       :give_up(failure) => return :dropped(failure)
       :pass(to, next) if @is_up(to, now) => {
-        changes_gap = next is some(walk) and walk.links.size == 1 and walk.entered_at > 0.0
+        changes_gap = next is some(walk)
+          and walk.links.size == 1
+          and walk.entered_at > 0.0
+          and walk.round == detour?.round
         trip.hops.push(Hop { to, stuck_at: next?.stuck_at, changes_gap })
         detour = next
         return none
@@ -132,6 +141,7 @@ pub fn World.script(self) -> Text {
     words = match send.aim {
       :exact => "to {place}"
       :within(distance) => "to {place} within {distance}"
+      :nearest => "near {place}"
     }
 
     text += "send {name(send.source)} {words} at {send.at}\n"
@@ -161,7 +171,7 @@ pub fn draw(kind: Kind, seed: Int) -> World {
 pub fn draw_with_aims(kind: Kind, seed: Int) -> World {
   var world = draw(kind, seed), rng = random.new(seed)
   for edit send in world.sends {
-    choices: List<Aim> = [:exact, :within(rng.below(2 * world.range))]
+    choices: List<Aim> = [:exact, :within(rng.below(2 * world.range)), :nearest, :nearest]
     send.aim = choices[rng.below(choices.size)]
   }
 
