@@ -1,6 +1,7 @@
 import graph
 import random
 import ./maps { at, grid, in_range, squared_gap }
+import ./model
 
 const packet = Packet { target: at(10, 0), hops_left: 5 }
 
@@ -33,8 +34,13 @@ test "a radio that knows nobody drops the packet" {
 data Trip { path: List<Point>, failure: Failure? = none }
 
 // Carries a packet to its end, where `neighbors` gives each radio's table.
-fn carry(from: Point, target: Point, neighbors: fn(Point) -> List<Point>) -> Trip {
-  var path: List<Point> = [from], here = from, held = Packet { target, hops_left: 1000 }
+fn carry(
+  from: Point,
+  target: Point,
+  neighbors: fn(Point) -> List<Point>,
+  aim: Aim = :exact,
+) -> Trip {
+  var path: List<Point> = [from], here = from, held = Packet { target, aim, hops_left: 1000 }
   loop {
     match decide(here, neighbors(here), held) {
       :deliver => return Trip { path }
@@ -130,7 +136,9 @@ test "however many neighbors are missing from the tables, a walk ends by itself"
   tables = Map.of(radios, here => (here, in_range(radios, here, 8).filter(_ => rng.chance(0.6))))
   for from in radios {
     for target in grid(5, 5, 0x1ff_ffff) {
-      expect carry(from, target, here => tables[here]).failure != :out_of_hops
+      for aim in [Aim.exact, :nearest] {
+        expect carry(from, target, here => tables[here], aim).failure != :out_of_hops
+      }
     }
   }
 }
@@ -186,4 +194,54 @@ test "a radio inside the distance takes a packet, even with no hops and no neigh
   expect decide(at(7, 4), [], spent) == :deliver
   expect decide(at(7, 4), [at(10, 0)], Packet { ..spent, hops_left: 5 }) == :deliver
   expect decide(at(5, 1), [at(10, 0)], spent) == :drop(:out_of_hops)
+}
+
+// Every sender with a neighbor gets to the nearest radio that it can reach, and inside the shortest
+// distance that holds that radio, but not inside a shorter one.
+fn check_places(radios: [Point], squared_range: Int, places: [Point]) {
+  tables = Map.of(radios, here => (here, in_range(radios, here, squared_range)))
+  for from in radios.filter(radio => not tables[radio].is_empty()) {
+    reachable = graph.reachable([from], here => tables[here]).keys()
+    for place in places {
+      nearest = model.nearest(reachable, place)
+      trip = carry(from, place, here => tables[here], :nearest)
+      expect trip.failure is none and trip.path.last() == nearest
+
+      gap = squared_gap(nearest, place)
+      enough = if gap == 0 { 0 } else { (gap - 1).isqrt() + 1 }
+      for distance in max(enough - 1, 0)..=enough {
+        failure = carry(from, place, here => tables[here], :within(distance)).failure
+        expect failure == if distance == enough { none } else { some(Failure.no_way_closer) }
+      }
+    }
+  }
+}
+
+// The places are on the radios, on their links, between them and all around them.
+test "with true tables the nearest radio is found, on every map of a 3 by 3 grid" {
+  set_time_limit(120s)
+  squared_range = 4 * each(1, 2, 4, 5, 8)
+  places = grid(7, 7, (1 << 49) - 1).map(point => at(point.x - 1, point.y - 1))
+  for mask in 0..1 << 9 {
+    check_places(grid(3, 3, mask).map(point => at(2 * point.x, 2 * point.y)), squared_range, places)
+  }
+}
+
+test "with true tables the nearest radio is found, around a lake whose shore is full of ties" (
+  seed: u32,
+  is_huge: Bool,
+) {
+  var rng = random.new(seed), radios = List<Point>()
+  scale = if is_huge { 100_000_000 } else { 1 }
+  for x in -10..=10 {
+    for y in -10..=10 {
+      gap = x * x + y * y
+      if gap >= 25 and rng.chance(if gap == 25 { 0.6 } else { 0.08 }) {
+        radios.push(at(x * scale, y * scale))
+      }
+    }
+  }
+
+  places = List.filled_by(3, _ => at(rng.between(-10, 10) * scale, rng.between(-10, 10) * scale))
+  check_places(radios, rng.between(4, 100) * scale * scale, places + [at(0, 0)])
 }

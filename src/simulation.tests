@@ -147,3 +147,52 @@ test "from the first beacons after the last fault, every route is found again" (
     expect (trip.outcome == :delivered) == reached.has(trip.send.target)
   }
 }
+
+// All four are equally near the middle, where A wins the tie. A walk goes A D C B.
+const square = "range 4\nradio A 0 0\nradio B 4 0\nradio C 4 4\nradio D 0 4\n"
+
+fn trip_around_square(lines: Str) -> (Text, Outcome) {
+  parsed = script.parse("{square}{lines}")
+  ending = run(parsed).first_where(ending => ending.journey.number == 0) else panic("it ends")
+  path = [ending.journey.send.source] + ending.journey.hops.map(hop => hop.to)
+  (path.map(radio => parsed.name(radio)).join(""), ending.outcome)
+}
+
+test "no second round begins if its first link doesn't answer" {
+  // On a second round, A would take the packet.
+  expect trip_around_square("send C near 2 2 at 0\ncrash B from 4")
+    == ("CBADCDAD", :dropped(:circling))
+}
+
+test "on a second round the best radio needs neither a hop nor a neighbor" {
+  restart = "crash A from 3 until 4\nlose B to A from 3\nlose D to A from 3"
+  expect trip_around_square("send C near 2 2 at 0\n{each("hops 6", restart)}")
+    == ("CBADCBA", :delivered)
+}
+
+test "on a first round the best radio needs a neighbor" {
+  restart = "crash A from 1 until 2\nlose B to A from 1\nlose D to A from 1"
+  expect trip_around_square("send A near 2 2 at 0\n{restart}") == ("ADCBA", :dropped(:no_neighbors))
+}
+
+test "the best radio needs a hop if it has to try a neighbor before it finds the boundary walked" {
+  // Only A ever hears E, at tick 4, and E crashes before the packet is back at A.
+  lines = """
+    send A near 2 2 at 1
+    beacons every 4
+    radio E 1 1
+    lose E from 0 until 4
+    lose E to B from 0
+    lose E to D from 0
+    crash E from 5
+    """
+
+  expect trip_around_square("{lines}\nhops 5") == ("ADCBA", :delivered)
+  expect trip_around_square("{lines}\nhops 4") == ("ADCBA", :dropped(:out_of_hops))
+}
+
+test "a closer radio ends a second round, and the next walk has two rounds of its own" {
+  closer = "radio E 3 1\nradio F 3 3\nlose E from 0 until 5\nlose F from 0 until 5"
+  expect trip_around_square("send D near 2 2 at 0\nbeacons every 5\n{closer}")
+    == ("DCBADCFEADFE", :delivered)
+}
