@@ -95,6 +95,16 @@ pub fn Faults.is_steady(self, radio: Point, first: Int, last: Int) -> Bool {
   @outages.get(radio)?.is_steady(first, last) else true
 }
 
+// Each tick at which a crash starts or ends, with its radio.
+pub fn Faults.changes(self) -> List<(Int, Point)> {
+  var found = List<(Int, Point)>()
+  for radio, down in @outages {
+    for tick in down.changes() { found.push((tick, radio)) }
+  }
+
+  found
+}
+
 pub fn Faults.is_beacon_lost(self, sender: Point, listener: Point, now: Int) -> Bool {
   @has_loss(sender, listener, now) or @has_loss(sender, none, now)
 }

@@ -62,6 +62,9 @@ pub fn Schedule.is_steady(self, first: Int, last: Int) -> Bool {
     and count_up_to(@ends, first) == count_up_to(@ends, last)
 }
 
+// Each tick at which a span starts or ends.
+pub fn Schedule.changes(self) -> List<Tick> { @starts + @ends }
+
 fn count_up_to(ticks: [Tick], now: Int) -> Int {
   proved require ticks.is_sorted()
   claim result == ticks.count(tick => tick <= now)

@@ -1,0 +1,18 @@
+// The smallest upright rectangle around some points.
+import ./geometry { Point }
+
+// `low` is its southwest corner, and `high` its northeast one.
+pub data Bounds { low: Point, high: Point }
+
+pub fn Bounds.new(point: Point) -> Bounds { Bounds { low: point, high: point } }
+
+pub fn Bounds.joined(self, other: Bounds) -> Bounds {
+  Bounds {
+    low: Point { x: min(@low.x, other.low.x), y: min(@low.y, other.low.y) },
+    high: Point { x: max(@high.x, other.high.x), y: max(@high.y, other.high.y) },
+  }
+}
+
+pub fn Bounds.nearest_point(self, place: Point) -> Point {
+  Point { x: place.x.clamp(@low.x, @high.x), y: place.y.clamp(@low.y, @high.y) }
+}
