@@ -9,31 +9,43 @@ import ./survey { Finding, Question }
 // A paragraph for each packet, in the script's order, and then the totals.
 pub fn text(scenario: Scenario, endings: [Ending]) -> Text {
   findings = survey.findings(scenario, endings.filter_map(question_about))
-  var paragraphs: List<Text> = List.filled(endings.size, "")
+  var paragraphs: List<Text> = List.filled(endings.size, ""), not_to_nearest = 0
   for ending in endings {
     journey = ending.journey
     var lines = paragraph(scenario, ending)
     if question_about(ending) is some(question) {
-      lines.add("  on the map: {explain(scenario, findings[question], question)}\n")
+      (finding, is_delivered) = (findings[question], ending.outcome is :delivered)
+      if not is_delivered or finding is :other_is_nearest(_, _) {
+        lines.add("  on the map: {explain(scenario, finding, question)}\n")
+        if is_delivered { not_to_nearest += 1 }
+      }
     }
 
     paragraphs[journey.number] = lines + "\n"
   }
 
-  paragraphs.join("") + totals(endings)
+  paragraphs.join("") + totals(endings, not_to_nearest)
 }
 
-// The report says whether there was a route only for a packet that a radio dropped.
+// The map is asked about a packet that a radio dropped, or took as the nearest.
 fn question_about(ending: Ending) -> Question? {
-  if ending.outcome is not :dropped(_) or ending.journey.send.aim is not :exact { return none }
   journey = ending.journey
-  Question { from: journey.holder(), target: journey.send.target, at: journey.now() }
+  send = journey.send
+  is_asked = match ending.outcome {
+    :dropped(_) => send.aim is not :within(_)
+    :delivered => send.aim is :nearest
+    :holder_down => false
+  }
+
+  if not is_asked { return none }
+  Question { from: journey.holder(), target: send.target, aim: send.aim, at: journey.now() }
 }
 
-fn totals(endings: [Ending]) -> Text {
+fn totals(endings: [Ending], not_to_nearest: Int) -> Text {
   packets = counted(endings.size, "packet")
   delivered = endings.count(ending => ending.outcome is :delivered)
-  "{packets}: {delivered} delivered, {endings.size - delivered} failed\n"
+  aside = if not_to_nearest > 0 { " ({not_to_nearest} not to the nearest)" } else { "" }
+  "{packets}: {delivered} delivered{aside}, {endings.size - delivered} failed\n"
 }
 
 // Unlike with_noun, this adds no commas, so that it matches the report's other numbers.
@@ -118,7 +130,16 @@ fn explain(scenario: Scenario, finding: Finding, question: Question) -> Text {
   match finding {
     :nobody_there => "no radio stands at {target}"
     :target_down => "{target} was down"
-    :cut_off => "no chain of working radios led from {holder} to {target}"
-    :route_exists => "a chain of working radios led from {holder} to {target}"
+    :cut_off => chain(holder, target, has_route: false)
+    :route_exists => chain(holder, target, has_route: true)
+    :holder_is_nearest => "the nearest working radio was {holder}"
+    :other_is_nearest(radio, has_route) => {
+      nearest = scenario.name(radio)
+      "the nearest working radio was {nearest}, and {chain(holder, nearest, has_route)}"
+    }
   }
+}
+
+fn chain(from: Str, to: Str, has_route: Bool) -> Text {
+  "{if has_route { "a" } else { "no" }} chain of working radios led from {from} to {to}"
 }

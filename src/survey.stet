@@ -1,21 +1,54 @@
-// Looks at the whole map, as no radio can, to say whether failed packets had a route.
+// Looks at the whole map, as no radio can, to say whether packets had a better way to go.
+import ./aims { Aim }
+import ./atlas { Atlas }
 import ./geometry { Point }
 import ./islands { Islands }
 import ./scenario { Scenario }
 
 // `from` has to be a radio that's up at that tick.
-pub data Question { from: Point, target: Point, at: Int }
+pub data Question { from: Point, target: Point, aim: Aim = :exact, at: Int }
 
-pub type Finding = nobody_there | target_down | cut_off | route_exists
+pub type Finding =
+  | nobody_there
+  | target_down
+  | cut_off
+  | route_exists
+  | holder_is_nearest
+  | other_is_nearest(radio: Point, has_route: Bool)
 
-type Survey { scenario: read Scenario, islands: Islands, findings: Map<Question, Finding> = Map() }
+type Survey {
+  scenario: read Scenario,
+  islands: Islands,
+  atlas: Atlas? = none,  // It's made when a question first needs it.
+  findings: Map<Question, Finding> = Map(),
+}
 
 pub fn findings(scenario: Scenario, questions: [Question]) -> Map<Question, Finding> {
-  if questions.is_empty() { return Map() }
-
   var survey = Survey { scenario, islands: Islands(scenario.range) }
-  survey.answer(questions.sorted_by(question => question.at), scenario.names.keys())
+
+  // Islands cost more than the atlas, and a packet that ended at the nearest radio needs none.
+  var open = List<Question>()
+  for question in questions.sorted_by(question => question.at) {
+    if question.aim is :nearest and survey.nearest(question) == question.from {
+      survey.findings[question] = :holder_is_nearest
+    } else {
+      open.push(question)
+    }
+  }
+
+  if not open.is_empty() { survey.answer(open, scenario.names.keys()) }
   survey.findings
+}
+
+fn Survey.nearest(edit self, question: Question) -> Point {
+  @atlas_at(question.at).nearest(question.target, working: question.from)
+}
+
+fn Survey.atlas_at(edit self, now: Int) -> edit Atlas {
+  if @atlas is none { @atlas = Atlas(@scenario.names.keys(), @scenario.faults) }
+  edit made = @atlas else panic("it has just been made")
+  made.turn_to(now)
+  made
 }
 
 // The questions are in the order of time. Radios that are up for all of them join the islands
@@ -46,7 +79,12 @@ fn Survey.answer(edit self, questions: [Question], undecided: [Point]) {
 }
 
 // The islands have to hold just the radios that are up at the question's tick.
-fn Survey.look(self, question: Question) -> Finding {
+fn Survey.look(edit self, question: Question) -> Finding {
+  if question.aim is :nearest {
+    radio = @nearest(question)
+    return :other_is_nearest(radio, @islands.are_joined(question.from, radio))
+  }
+
   if not @scenario.names.has(question.target) { return :nobody_there }
   if not @scenario.faults.is_up(question.target, question.at) { return :target_down }
   if @islands.are_joined(question.from, question.target) { :route_exists } else { :cut_off }
