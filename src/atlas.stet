@@ -1,9 +1,12 @@
 // Finds the working radios near a place, without a look at them all. The map is cut in two, again
 // and again, and a search skips each region that's too far away or has no working radio.
+import ./aims { Aim, Distance }
 import ./bounds { Bounds }
+import ./coverage { is_in_range }
 import ./faults { Faults }
 import ./forwarding { nearer }
 import ./geometry { Point, is_closer }
+import ./islands { Islands }
 
 // A region has one radio and no halves, or else two halves. `sample` is one of its radios that's
 // working, if any is.
@@ -33,6 +36,26 @@ pub fn Atlas.turn_to(edit self, now: Int) {
 
 // The working radio that's nearest the place, given any one that's working.
 pub fn Atlas.nearest(self, place: Point, working: Point) -> Point { @map.nearest(place, working) }
+
+// Whether a chain leads from a working radio to within a distance of a place. The islands have to
+// hold just the working radios.
+pub fn Atlas.leads_inside(
+  self,
+  islands: Islands,
+  from: Point,
+  place: Point,
+  distance: Distance,
+) -> Bool {
+  Aim.within(distance).is_met(from, place)
+    or @map.has_entry(islands, Approach { from, island: islands.bounds(from), place, distance })
+}
+
+// A search for a chain into a circle, from a radio outside it.
+data Approach { from: Point, island: Bounds, place: Point, distance: Distance }
+
+fn Approach.is_inside(self, point: Point, margin: Distance = 0) -> Bool {
+  margin <= @distance and Aim.within(@distance - margin).is_met(point, @place)
+}
 
 // Each cut halves the longer side, so regions nest no more than 62 deep.
 fn Region.new(radios: [Point]) -> Region {
@@ -76,4 +99,21 @@ fn Region.nearest(self, place: Point, best: Point) -> Point {
   } else {
     low.nearest(place, high.nearest(place, best))
   }
+}
+
+// Whether a chain enters the circle in this region. Its first radio inside is less than one link
+// from the edge, so the search leaves out the rest of the circle, however large that is.
+fn Region.has_entry(self, islands: Islands, approach: Approach) -> Bool {
+  sample = @sample else return false
+  if not @bounds.overlaps(approach.island)
+      or not approach.is_inside(@bounds.nearest_point(approach.place))
+      or approach.is_inside(@bounds.farthest_point(approach.place), margin: islands.range) {
+    return false
+  }
+
+  // Radios that are all in range of each other are on one island, so any can stand for the rest.
+  is_one_island = is_in_range(@bounds.low, @bounds.high, islands.range)
+  if is_one_island and not islands.are_joined(approach.from, sample) { return false }
+
+  @halves.is_empty() or @halves.any(half => half.has_entry(islands, approach))
 }

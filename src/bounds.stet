@@ -16,3 +16,15 @@ pub fn Bounds.joined(self, other: Bounds) -> Bounds {
 pub fn Bounds.nearest_point(self, place: Point) -> Point {
   Point { x: place.x.clamp(@low.x, @high.x), y: place.y.clamp(@low.y, @high.y) }
 }
+
+pub fn Bounds.farthest_point(self, place: Point) -> Point {
+  Point {
+    x: if 2 * place.x < @low.x + @high.x { @high.x } else { @low.x },
+    y: if 2 * place.y < @low.y + @high.y { @high.y } else { @low.y },
+  }
+}
+
+pub fn Bounds.overlaps(self, other: Bounds) -> Bool {
+  max(@low.x, other.low.x) <= min(@high.x, other.high.x)
+    and max(@low.y, other.low.y) <= min(@high.y, other.high.y)
+}

@@ -1,5 +1,6 @@
 // Which radios a chain of links joins, as radios are added and the latest are taken away again.
 // It's a union-find that can be undone, which graph.UnionFind can't.
+import ./bounds { Bounds }
 import ./coverage { is_in_range }
 import ./geometry { Point }
 import ./scenario { Positive }
@@ -8,13 +9,18 @@ import ./scenario { Positive }
 // reaches past the second one over.
 type Cell = (Int, Int)
 
-// The radios of one cell. Each island is a tree of groups, whose root is its own parent.
-type Group { radios: List<Point> = [], parent: Size, tree_size: Int = 1 }
+// The radios of one cell. Each island is a tree of groups, whose root is its own parent and has the
+// island's bounds.
+type Group { radios: List<Point> = [], parent: Size, tree_size: Int = 1, bounds: Bounds }
 
-type Change = opened(Cell) | added_to(group: Size) | attached(root: Size)
+type Change =
+  | opened(Cell)
+  | added_to(group: Size)
+  | attached(root: Size)
+  | widened(root: Size, before: Bounds)
 
 pub type Islands {
-  range: Positive,
+  pub readonly range: Positive,
   groups: List<Group> = [],
   group_in: Map<Cell, Size> = Map(),
   history: List<Change> = [],
@@ -24,9 +30,10 @@ pub fn Islands.new(range: Positive) -> Islands { Islands { range } }
 
 pub fn Islands.add(edit self, radio: Point) {
   cell = @cell_of(radio)
-  ours = @group_in.get(cell) else @open(cell)
+  ours = @group_in.get(cell) else @open(cell, radio)
   @groups[ours].radios.push(radio)
   @history.push(:added_to(ours))
+  @widen(@root(ours), Bounds(radio))
 
   for east in -2..=2 {
     for north in -2..=2 {
@@ -44,6 +51,11 @@ pub fn Islands.are_joined(self, a: Point, b: Point) -> Bool {
   @root(@group_in[@cell_of(a)]) == @root(@group_in[@cell_of(b)])
 }
 
+// The bounds of the island that a radio was added to.
+pub fn Islands.bounds(self, radio: Point) -> Bounds {
+  @groups[@root(@group_in[@cell_of(radio)])].bounds
+}
+
 // Stands for the present state, for undo_to.
 pub fn Islands.mark(self) -> Size { @history.size }
 
@@ -59,13 +71,14 @@ pub fn Islands.undo_to(edit self, mark: Size) {
         parent = replace(edit @groups[root].parent, root)
         @groups[parent].tree_size -= @groups[root].tree_size
       }
+      :widened(root, before) => @groups[root].bounds = before
     }
   }
 }
 
-fn Islands.open(edit self, cell: Cell) -> Size {
+fn Islands.open(edit self, cell: Cell, radio: Point) -> Size {
   group = @groups.size
-  @groups.push(Group { parent: group })
+  @groups.push(Group { parent: group, bounds: Bounds(radio) })
   @group_in[cell] = group
   @history.push(:opened(cell))
   group
@@ -77,6 +90,13 @@ fn Islands.merge(edit self, a: Size, b: Size) {
   @groups[smaller].parent = larger
   @groups[larger].tree_size += @groups[smaller].tree_size
   @history.push(:attached(smaller))
+  @widen(larger, @groups[smaller].bounds)
+}
+
+fn Islands.widen(edit self, root: Size, added: Bounds) {
+  before = @groups[root].bounds
+  @groups[root].bounds = before.joined(added)
+  if @groups[root].bounds != before { @history.push(:widened(root, before)) }
 }
 
 fn Islands.root(self, group: Size) -> Size {

@@ -690,3 +690,48 @@ test "a second round fails if the best radio has crashed" with scenarios {
       """,
   )
 }
+
+test "the map says whether a dropped packet could have got inside its distance" with scenarios {
+  expect_report(
+    """
+      range 5
+      radio A 0 0
+      radio B 4 0
+      radio C 8 0
+      radio D 12 0
+      radio Z 20 0
+      crash D from 40
+      lose C to B from 0 until 10
+      send A to 13 0 within 1 at 0
+      send A to 13 0 within 1 at 20
+      send A to 13 0 within 1 at 40
+      send A to 16 0 within 4 at 60
+      """,
+    """
+      packet 1: A to within 1 of (13, 0), sent at tick 0
+        path: A B A B
+        detour: stuck at B, walked B A B, never closer (squared distance 81)
+        failed at tick 3 after 3 hops: B found that the whole boundary had been walked
+        on the map: a chain of working radios led from B to within 1 of (13, 0)
+
+      packet 2: A to within 1 of (13, 0), sent at tick 20
+        path: A B C D
+        delivered to D at tick 23 after 3 hops (squared distance 1)
+
+      packet 3: A to within 1 of (13, 0), sent at tick 40
+        path: A B C B A B C
+        detour: stuck at C, walked C B A B C, never closer (squared distance 25)
+        no answer: C tried D at tick 42
+        failed at tick 46 after 6 hops: C found that the whole boundary had been walked
+        on the map: no working radio was within 1 of (13, 0)
+
+      packet 4: A to within 4 of (16, 0), sent at tick 60
+        path: A B C B A B C
+        detour: stuck at C, walked C B A B C, never closer (squared distance 64)
+        failed at tick 66 after 6 hops: C found that the whole boundary had been walked
+        on the map: no chain of working radios led from C to within 4 of (16, 0)
+
+      4 packets: 1 delivered, 3 failed
+      """,
+  )
+}

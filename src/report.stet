@@ -32,7 +32,7 @@ fn question_about(ending: Ending) -> Question? {
   journey = ending.journey
   send = journey.send
   is_asked = match ending.outcome {
-    :dropped(_) => send.aim is not :within(_)
+    :dropped(_) => true
     :delivered => send.aim is :nearest
     :holder_down => false
   }
@@ -126,10 +126,12 @@ fn failure_reason(outcome: Outcome, holder: Str) -> Text? {
 }
 
 fn explain(scenario: Scenario, finding: Finding, question: Question) -> Text {
-  (holder, target) = (scenario.name(question.from), scenario.name(question.target))
+  holder = scenario.name(question.from)
+  target = destination(scenario, question.target, question.aim)
   match finding {
     :nobody_there => "no radio stands at {target}"
     :target_down => "{target} was down"
+    :nobody_within => "no working radio was {target}"
     :cut_off => chain(holder, target, has_route: false)
     :route_exists => chain(holder, target, has_route: true)
     :holder_is_nearest => "the nearest working radio was {holder}"

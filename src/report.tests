@@ -1,5 +1,6 @@
 import graph
 import ./maps { at, in_range, squared_gap }
+import ./model
 import ./scenario { Send }
 import ./script
 import ./worlds { Kind, Trip, World, name }
@@ -39,13 +40,39 @@ fn expected_detours(trip: Trip) -> List<Text> {
   lines
 }
 
+fn nearest_working(world: World, trip: Trip) -> Point {
+  up = world.radios.filter(radio => world.is_up(radio, trip.send.at + trip.hops.size))
+  model.nearest(up, trip.send.target)
+}
+
+fn went_to_another(world: World, trip: Trip) -> Bool {
+  trip.send.aim is :nearest
+    and trip.outcome == :delivered
+    and trip.holder() != nearest_working(world, trip)
+}
+
 fn expected_finding(world: World, trip: Trip, now: Int) -> Text {
   target = target_name(world, trip)
   up = world.radios.filter(radio => world.is_up(radio, now))
+  reached = graph.reachable([trip.holder()], here => in_range(up, here, world.range * world.range))
+  if trip.send.aim is :within(limit) {
+    inside = up.filter(radio => squared_gap(radio, trip.send.target) <= limit * limit)
+    if inside.is_empty() { return "no working radio was within {limit} of {target}" }
+    article = if inside.any(radio => reached.has(radio)) { "a" } else { "no" }
+    return "{article} chain of working radios led from {name(trip.holder())} to within {limit} of {target}"
+  }
+
+  if trip.send.aim is :nearest {
+    nearest = nearest_working(world, trip)
+    opening = "the nearest working radio was {name(nearest)}"
+    if nearest == trip.holder() { return opening }
+    article = if reached.has(nearest) { "a" } else { "no" }
+    return "{opening}, and {article} chain of working radios led from {name(trip.holder())} to {name(nearest)}"
+  }
+
   if not world.radios.has(trip.send.target) { return "no radio stands at {target}" }
   if not up.has(trip.send.target) { return "{target} was down" }
 
-  reached = graph.reachable([trip.holder()], here => in_range(up, here, world.range * world.range))
   article = if reached.has(trip.send.target) { "a" } else { "no" }
   "{article} chain of working radios led from {name(trip.holder())} to {target}"
 }
@@ -54,7 +81,13 @@ fn expected_ending(world: World, trip: Trip) -> List<Text> {
   (holder, now) = (name(trip.holder()), trip.send.at + trip.hops.size)
   time = "at tick {now} after {trip.hops.size} {if trip.hops.size == 1 { "hop" } else { "hops" }}"
   match trip.outcome else panic("every trip has ended") {
-    :delivered => ["delivered {time}"]
+    :delivered if trip.send.aim is :exact => ["delivered {time}"]
+    :delivered => {
+      gap = squared_gap(trip.holder(), trip.send.target)
+      line = "delivered to {holder} {time} (squared distance {gap})"
+      if not went_to_another(world, trip) { return [line] }
+      [line, "on the map: {expected_finding(world, trip, now)}"]
+    }
     :holder_down => ["failed {time}: {holder} was down when it had the packet"]
     :dropped(failure) => {
       reason = match failure {
@@ -73,7 +106,13 @@ fn expected_text(world: World) -> Text {
   trips = world.play()
   var out = ""
   for index, trip in trips {
-    ends = "{name(trip.send.source)} to {target_name(world, trip)}"
+    lead_in = match trip.send.aim {
+      :exact => ""
+      :within(limit) => "within {limit} of "
+      :nearest => "the radio nearest "
+    }
+
+    ends = "{name(trip.send.source)} to {lead_in}{target_name(world, trip)}"
     out += "packet {index + 1}: {ends}, sent at tick {trip.send.at}\n  path: {names(trip.path())}\n"
     tries = trip.silences.map(silence => {
       "no answer: {name(silence.sender)} tried {name(silence.neighbor)} at tick {silence.at}"
@@ -87,7 +126,9 @@ fn expected_text(world: World) -> Text {
   }
 
   failed = trips.count(trip => trip.outcome != :delivered)
-  out + "{trips.size} packets: {trips.size - failed} delivered, {failed} failed\n"
+  astray = trips.count(trip => went_to_another(world, trip))
+  aside = if astray == 0 { "" } else { " ({astray} not to the nearest)" }
+  out + "{trips.size} packets: {trips.size - failed} delivered{aside}, {failed} failed\n"
 }
 
 fn expect_model_report(world: World) {
@@ -97,6 +138,10 @@ fn expect_model_report(world: World) {
 
 test "the whole report is the one that the model gives" (seed: u32) {
   for kind in Kind.all { expect_model_report(worlds.draw(kind, seed)) }
+}
+
+test "the whole report is the model's with packets of every kind" (seed: u32) {
+  for kind in Kind.all { expect_model_report(worlds.draw_with_aims(kind, seed)) }
 }
 
 test "the report matches the model when every kind of number in it is over 999" {

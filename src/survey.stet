@@ -11,6 +11,7 @@ pub data Question { from: Point, target: Point, aim: Aim = :exact, at: Int }
 pub type Finding =
   | nobody_there
   | target_down
+  | nobody_within
   | cut_off
   | route_exists
   | holder_is_nearest
@@ -80,12 +81,21 @@ fn Survey.answer(edit self, questions: [Question], undecided: [Point]) {
 
 // The islands have to hold just the radios that are up at the question's tick.
 fn Survey.look(edit self, question: Question) -> Finding {
-  if question.aim is :nearest {
-    radio = @nearest(question)
-    return :other_is_nearest(radio, @islands.are_joined(question.from, radio))
+  Question { from, target, aim, at } = question
+  match aim {
+    :exact => {
+      if not @scenario.names.has(target) { return :nobody_there }
+      if not @scenario.faults.is_up(target, at) { return :target_down }
+      if @islands.are_joined(from, target) { :route_exists } else { :cut_off }
+    }
+    :within(distance) => {
+      if not aim.is_met(@nearest(question), target) { return :nobody_within }
+      has_route = @atlas_at(at).leads_inside(@islands, from, target, distance)
+      if has_route { :route_exists } else { :cut_off }
+    }
+    :nearest => {
+      radio = @nearest(question)
+      :other_is_nearest(radio, @islands.are_joined(from, radio))
+    }
   }
-
-  if not @scenario.names.has(question.target) { return :nobody_there }
-  if not @scenario.faults.is_up(question.target, question.at) { return :target_down }
-  if @islands.are_joined(question.from, question.target) { :route_exists } else { :cut_off }
 }

@@ -1,7 +1,8 @@
 import graph
 import random
 import ./faults { Crash, Faults }
-import ./maps { at, grid, in_range }
+import ./maps { at, grid, in_range, squared_gap }
+import ./model
 import ./schedule { Span }
 
 // Asks about the targets at ticks in any order, and compares the findings with a plain search's.
@@ -18,6 +19,23 @@ fn check_findings(world: Scenario, targets: [Point], edit rng: random.Rng) {
     } else if not up.has(target) {
       :target_down
     } else if reached.has(target) {
+      :route_exists
+    } else {
+      :cut_off
+    }
+
+    nearest = model.nearest(up, target)
+    expected[Question { from, target, aim: :nearest, at: now }] = if nearest == from {
+      :holder_is_nearest
+    } else {
+      :other_is_nearest(nearest, reached.has(nearest))
+    }
+
+    distance = rng.below(4 * world.range)
+    inside = up.filter(radio => squared_gap(radio, target) <= distance * distance)
+    expected[Question { from, target, aim: :within(distance), at: now }] = if inside.is_empty() {
+      :nobody_within
+    } else if inside.any(radio => reached.has(radio)) {
       :route_exists
     } else {
       :cut_off
@@ -57,4 +75,21 @@ test "agrees with a plain search at other ranges, with repeated and overlapping 
 
   names: Map<Point, Text> = Map.of(radios, radio => (radio, "r"))
   check_findings(Scenario { names, range, faults: Faults(crashes, []) }, radios, edit rng)
+}
+
+test "agrees with a plain search on a wide map of many islands" (seed: u32) {
+  var rng = random.new(seed), radios = List<Point>()
+  for _ in 0..100 {
+    radios.push_unique(at(rng.between(-20, 20), rng.between(-20, 20)))
+  }
+
+  crashes = rng.sample(radios, 30).map(radio => {
+    from = rng.below(15)
+    Crash { radio, span: Span { from, until: from + rng.between(1, 5) } }
+  })
+
+  names: Map<Point, Text> = Map.of(radios, radio => (radio, "r"))
+  places = List.filled_by(30, _ => at(rng.between(-25, 25), rng.between(-25, 25)))
+  world = Scenario { names, range: rng.between(3, 7), faults: Faults(crashes, []) }
+  check_findings(world, places, edit rng)
 }
