@@ -2,7 +2,7 @@
 import random
 import tasks
 import ./geometry { Point }
-import ./maps { at }
+import ./maps { at, squared_gap }
 import ./report
 import ./script
 import ./simulation
@@ -97,4 +97,25 @@ test "restarts among many neighbors cost nothing for packets that go no farther"
   }
 
   expect totals_in_time(lines) == "10000 packets: {totals}"
+}
+
+test "packets for many places are explained quickly, as radios crash on sparse and dense maps" {
+  set_time_limit(120s)
+  var rng = random.new(4)
+  var lines: List<Text> = ["range {each(1, 300)}", "hops 0", "radio A 1000 0"]
+  radios = laid_out(each(Layout.all), 10_000)
+  for i, radio in radios {
+    lines.push("radio r{i} {radio.x} {radio.y}")
+    lines.push("crash r{i} from {i / 2}")
+  }
+
+  // The circles hold many radios, and none that A can reach.
+  for now in 0..5000 {
+    place = at(-1000 - rng.below(10_000), radios[rng.below(radios.size)].y)
+    distance = (squared_gap(place, at(1000, 0)) - 1).isqrt() - rng.below(1500)
+    lines.push("send A to {place.x} {place.y} within {distance} at {now}")
+    lines.push("send A near {place.x} {place.y} at {now}")
+  }
+
+  expect totals_in_time(lines) == "10000 packets: 0 delivered, 10000 failed"
 }

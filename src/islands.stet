@@ -9,19 +9,15 @@ import ./scenario { Positive }
 // reaches past the second one over.
 type Cell = (Int, Int)
 
-// The radios of one cell. Each island is a tree of groups, whose root is its own parent and has the
-// island's bounds.
-type Group { radios: List<Point> = [], parent: Size, tree_size: Int = 1, bounds: Bounds }
+// The radios of one cell. Each island is a tree of groups, whose root is its own parent.
+type Group { radios: List<Point> = [], parent: Size, tree_size: Int = 1 }
 
-type Change =
-  | opened(Cell)
-  | added_to(group: Size)
-  | attached(root: Size)
-  | widened(root: Size, before: Bounds)
+type Change = opened(Cell) | added_to(group: Size) | attached(root: Size, parent_bounds: Bounds)
 
 pub type Islands {
   pub readonly range: Positive,
   groups: List<Group> = [],
+  bounds: List<Bounds> = [],  // For each group, around the first radio of each cell in its tree.
   group_in: Map<Cell, Size> = Map(),
   history: List<Change> = [],
 }
@@ -33,7 +29,6 @@ pub fn Islands.add(edit self, radio: Point) {
   ours = @group_in.get(cell) else @open(cell, radio)
   @groups[ours].radios.push(radio)
   @history.push(:added_to(ours))
-  @widen(@root(ours), Bounds(radio))
 
   for east in -2..=2 {
     for north in -2..=2 {
@@ -47,13 +42,14 @@ pub fn Islands.add(edit self, radio: Point) {
 }
 
 // Both radios have to have been added.
-pub fn Islands.are_joined(self, a: Point, b: Point) -> Bool {
-  @root(@group_in[@cell_of(a)]) == @root(@group_in[@cell_of(b)])
-}
+pub fn Islands.are_joined(self, a: Point, b: Point) -> Bool { @island_of(a) == @island_of(b) }
 
-// The bounds of the island that a radio was added to.
-pub fn Islands.bounds(self, radio: Point) -> Bounds {
-  @groups[@root(@group_in[@cell_of(radio)])].bounds
+// A number for the island of a radio that has been added. It's good until the next change.
+pub fn Islands.island_of(self, radio: Point) -> Size { @root(@group_in[@cell_of(radio)]) }
+
+// If this is false, the island has no radio in the area.
+pub fn Islands.may_enter(self, island: Size, area: Bounds) -> Bool {
+  @bounds[island].gap(area) <= @range
 }
 
 // Stands for the present state, for undo_to.
@@ -64,21 +60,23 @@ pub fn Islands.undo_to(edit self, mark: Size) {
     match change {
       :opened(cell) => {
         _ = @groups.pop()
+        _ = @bounds.pop()
         _ = @group_in.swap_remove(cell)
       }
       :added_to(group) => _ = @groups[group].radios.pop()
-      :attached(root) => {
+      :attached(root, parent_bounds) => {
         parent = replace(edit @groups[root].parent, root)
         @groups[parent].tree_size -= @groups[root].tree_size
+        @bounds[parent] = parent_bounds
       }
-      :widened(root, before) => @groups[root].bounds = before
     }
   }
 }
 
 fn Islands.open(edit self, cell: Cell, radio: Point) -> Size {
   group = @groups.size
-  @groups.push(Group { parent: group, bounds: Bounds(radio) })
+  @groups.push(Group { parent: group })
+  @bounds.push(Bounds(radio))
   @group_in[cell] = group
   @history.push(:opened(cell))
   group
@@ -89,14 +87,8 @@ fn Islands.merge(edit self, a: Size, b: Size) {
   (smaller, larger) = if @groups[a].tree_size <= @groups[b].tree_size { (a, b) } else { (b, a) }
   @groups[smaller].parent = larger
   @groups[larger].tree_size += @groups[smaller].tree_size
-  @history.push(:attached(smaller))
-  @widen(larger, @groups[smaller].bounds)
-}
-
-fn Islands.widen(edit self, root: Size, added: Bounds) {
-  before = @groups[root].bounds
-  @groups[root].bounds = before.joined(added)
-  if @groups[root].bounds != before { @history.push(:widened(root, before)) }
+  @history.push(:attached(smaller, @bounds[larger]))
+  @bounds[larger] = @bounds[larger].joined(@bounds[smaller])
 }
 
 fn Islands.root(self, group: Size) -> Size {

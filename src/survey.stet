@@ -21,17 +21,18 @@ type Survey {
   scenario: read Scenario,
   islands: Islands,
   atlas: Atlas? = none,  // It's made when a question first needs it.
+  nearest: Map<Question, Point> = Map(),
   findings: Map<Question, Finding> = Map(),
 }
 
 pub fn findings(scenario: Scenario, questions: [Question]) -> Map<Question, Finding> {
   var survey = Survey { scenario, islands: Islands(scenario.range) }
 
-  // Islands cost more than the atlas, and a packet that ended at the nearest radio needs none.
+  // Islands cost more than the atlas, so they're left for the questions that need a chain.
   var open = List<Question>()
   for question in questions.sorted_by(question => question.at) {
-    if question.aim is :nearest and survey.nearest(question) == question.from {
-      survey.findings[question] = :holder_is_nearest
+    if survey.glance(question) is some(finding) {
+      survey.findings[question] = finding
     } else {
       open.push(question)
     }
@@ -41,8 +42,16 @@ pub fn findings(scenario: Scenario, questions: [Question]) -> Map<Question, Find
   survey.findings
 }
 
-fn Survey.nearest(edit self, question: Question) -> Point {
-  @atlas_at(question.at).nearest(question.target, working: question.from)
+// Finds the working radio nearest a place, and returns the finding if that settles it.
+fn Survey.glance(edit self, question: Question) -> Finding? {
+  Question { from, target, aim, at } = question
+  if aim is :exact { return none }
+
+  radio = @atlas_at(at).nearest(target, working: from)
+  @nearest[question] = radio
+  if aim is :nearest and radio == from { return :holder_is_nearest }
+  if aim is :within(_) and not aim.is_met(radio, target) { return :nobody_within }
+  none
 }
 
 fn Survey.atlas_at(edit self, now: Int) -> edit Atlas {
@@ -89,12 +98,11 @@ fn Survey.look(edit self, question: Question) -> Finding {
       if @islands.are_joined(from, target) { :route_exists } else { :cut_off }
     }
     :within(distance) => {
-      if not aim.is_met(@nearest(question), target) { return :nobody_within }
       has_route = @atlas_at(at).leads_inside(@islands, from, target, distance)
       if has_route { :route_exists } else { :cut_off }
     }
     :nearest => {
-      radio = @nearest(question)
+      radio = @nearest[question]
       :other_is_nearest(radio, @islands.are_joined(from, radio))
     }
   }

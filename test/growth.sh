@@ -51,3 +51,32 @@ awk 'BEGIN {
   }
 }' > script
 expect_totals "500 packets: 500 delivered, 0 failed"
+
+# In a field of 100,000 radios that all reboot, 20,000 packets go to different places between them.
+awk 'BEGIN {
+  print "range 4"
+  for (x = 0; x < 400; x++) for (y = 0; y < 250; y++) {
+    printf "radio r%d_%d %d %d\ncrash r%d_%d from 1 until 2\n", x, y, 4 * x, 4 * y, x, y
+    if (x % 10 != 5 || y == 249) continue
+    printf "send r%d_%d near %d %d at %d\n", x - 3, y, 4 * x + 2, 4 * y + 2, x + y
+    printf "send r%d_%d to %d %d within 3 at %d\n", x + 3, y, 4 * x + 2, 4 * y + 2, x + y
+  }
+}' > script
+expect_totals "19920 packets: 19920 delivered, 0 failed"
+
+# A moat shuts off the middle of such a field. The circles hold most of the middle, and the radios
+# at their centers crash one by one.
+awk 'BEGIN {
+  print "range 1\nhops 0"
+  for (x = -160; x <= 160; x++) for (y = -160; y <= 160; y++) {
+    gap = x * x + y * y
+    if (gap < 150 * 150 || gap > 152 * 152) printf "radio r%d_%d %d %d\n", x, y, x, y
+  }
+
+  for (x = -35; x < 35; x++) for (y = -35; y < 35; y++) {
+    printf "crash r%d_%d from %d\n", x, y, ++t
+    printf "send r160_160 to %d %d within 100 at %d\nsend r160_160 near %d %d at %d\n", x, y, t, x, y, t
+  }
+}' > script
+expect_totals "9800 packets: 0 delivered, 9800 failed"
+test "$(grep -c 'no chain of working radios led from r160_160' out)" = 9800
