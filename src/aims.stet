@@ -12,6 +12,9 @@ pub type Aim =
 
 // Whether a radio at `here` takes the packet just because of where it stands.
 pub fn Aim.is_met(self, here: Point, target: Point) -> Bool {
+  claim result
+    == if self is :within(limit) { geometry.is_within(here, target, limit) } else { here == target }
+
   match self {
     :exact | :nearest => here == target
     :within(distance) => squared_distance(here, target) <= i128(distance) * distance

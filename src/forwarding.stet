@@ -31,10 +31,11 @@ pub type Decision = deliver | forward(to: Point, Packet) | drop(Failure)
 
 pub fn decide(here: Point, neighbors: [Point], packet: Packet) -> Decision {
   proved require not neighbors.has(here), packet.walk?.came_from != here
-  claim (result is :deliver) == (here == packet.target)
-  claim (result is :drop(:out_of_hops)) == (here != packet.target and packet.hops_left == 0)
+  claim (result is :deliver)
+    == (has_arrived(here, packet) or ends_first_round(here, neighbors, packet))
+  claim (result is :drop(:out_of_hops)) == (result is not :deliver and packet.hops_left == 0)
   claim (result is :drop(:no_neighbors))
-    == (here != packet.target and packet.hops_left > 0 and neighbors.is_empty())
+    == (result is not :deliver and packet.hops_left > 0 and neighbors.is_empty())
   claim if result is :drop(:no_way_closer | :circling) { not is_free(here, packet) }
   claim if result is :forward(to, next) {
     neighbors.has(to) and is_fair_hop(here, packet, to, next)
@@ -46,7 +47,7 @@ pub fn decide(here: Point, neighbors: [Point], packet: Packet) -> Decision {
   }
 
   // A packet that's free to move closer always does.
-  claim if packet.hops_left > 0 and is_free(here, packet) {
+  claim if packet.hops_left > 0 and is_free(here, packet) and not has_arrived(here, packet) {
     every other in neighbors {
       if is_closer(other, here, packet.target) { result is :forward(_, next) and next.walk is none }
     }
@@ -56,6 +57,7 @@ pub fn decide(here: Point, neighbors: [Point], packet: Packet) -> Decision {
   claim if is_free(here, packet) and result is :forward(to, next) and next.walk is some(walk) {
     is_first_turn(here, links.kept(here, neighbors), packet.target, to)
       and walk.entered_at == geometry.start_of_line
+      and not walk.is_second_round
       and walk.lap == Lap.new(Link { from: here, to }, next.hops_left)
   }
 
@@ -65,7 +67,7 @@ pub fn decide(here: Point, neighbors: [Point], packet: Packet) -> Decision {
       and result is not :deliver | :drop(:out_of_hops | :no_neighbors) {
     kept = links.kept(here, neighbors)
     if every end in kept { exit_at(here, end, packet.target, walk) is none } {
-      follows_boundary(here, kept, walk, result)
+      follows_boundary(here, kept, packet.aim, walk, result)
     } else {
       takes_farthest_exit(here, kept, packet.target, walk, result)
     }
@@ -93,14 +95,18 @@ pub fn decide(here: Point, neighbors: [Point], packet: Packet) -> Decision {
 
 // Whether the radio takes the packet, for which it needs no hop.
 fn takes(here: Point, neighbors: [Point], packet: Packet) -> Bool {
+  proved require not neighbors.has(here), packet.walk?.came_from != here
+  claim result == (has_arrived(here, packet) or ends_first_round(here, neighbors, packet))
+
   if packet.aim.is_met(here, packet.target) { return true }
   walk = walk_led_by(here, packet) else return false
   if walk.is_second_round { return true }
   if here != walk.lap.first_link.from or neighbors.is_empty() { return false }
 
   kept = links.kept(here, neighbors)
-  next_gap(here, kept, packet.target, walk) is none
-    and next_link(here, kept, after: walk.came_from) == walk.lap.first_link.to
+  to = next_link(here, kept, after: walk.came_from)
+  proof first_turn_is_unique(here, neighbors, walk.came_from, to, walk.lap.first_link.to)
+  to == walk.lap.first_link.to and next_gap(here, kept, packet.target, walk) is none
 }
 
 // The walk of a packet for the nearest radio, if it goes on here and this radio is its best.
@@ -113,6 +119,10 @@ fn walk_led_by(here: Point, packet: Packet) -> Walk? {
 
 // If this is false, the decision is the same whatever neighbors the radio knows.
 pub fn needs_table(here: Point, packet: Packet) -> Bool {
+  proved require packet.walk?.came_from != here
+  claim result
+    == (not has_arrived(here, packet) and (packet.hops_left > 0 or is_best(here, packet)))
+
   not takes(here, [], packet) and (packet.hops_left > 0 or walk_led_by(here, packet) is not none)
 }
 
@@ -125,9 +135,11 @@ pub spec fn is_free(here: Point, packet: Packet) -> Bool {
 // walk.
 pub spec fn is_fair_hop(here: Point, packet: Packet, to: Point, next: Packet) -> Bool {
   next.target == packet.target
+    and next.aim == packet.aim
     and next.hops_left == packet.hops_left - 1
     and to != here
     and records_link(packet, Link { from: here, to }, next)
+    and keeps_best(here, packet, next)
     and if not is_free(here, packet) {
       next.walk?.stuck_at == packet.walk?.stuck_at
     } else if next.walk is some(walk) {
@@ -148,6 +160,8 @@ fn nearest_to(target: Point, neighbors: [Point]) -> Point? {
 }
 
 pub fn nearer(a: Point, b: Point, target: Point) -> Point {
+  claim result == if is_preferred(a, b, target) { a } else { b }
+
   if rank(a, target) <= rank(b, target) { a } else { b }
 }
 

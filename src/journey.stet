@@ -1,5 +1,5 @@
 // The record of one packet's travels. The radios never see it.
-import ./forwarding { Failure, Packet }
+import ./forwarding { Failure, Packet, is_preferred }
 import ./geometry { Point, is_closer }
 import ./laps { Link }
 import ./radio { Handling }
@@ -22,7 +22,7 @@ pub type Journey {
   pub readonly packet: Packet,
 }
   claim @hops.size + @packet.hops_left == @hop_limit
-  claim @packet.target == @send.target
+  claim @packet.target == @send.target and @packet.aim == @send.aim
   claim @packet.walk?.stuck_at == @hops.last()?.stuck_at
   claim if @packet.walk is some(walk) { walk.came_from != @hops.last()?.to }
 
@@ -42,6 +42,25 @@ pub type Journey {
     } else {
       is_closer(hop.to, from, @send.target)
     }
+  }
+
+  // No radio that should have taken the packet has passed it on.
+  claim every i in 0..@hops.size {
+    not @send.aim.is_met(@hops.get(i - 1)?.to else @send.source, @send.target)
+  }
+
+  // A walk's best radio is as near as where it got stuck, and beats all that have passed the packet
+  // on. Outside a walk, the holder does.
+  claim if @packet.walk is some(walk) {
+    not is_closer(walk.best, walk.stuck_at, @send.target)
+      and is_preferred(walk.best, walk.stuck_at, @send.target)
+  }
+
+  claim every i in 0..@hops.size {
+    best = @packet.walk?.best else @hops.last()?.to else @send.source
+    earlier = @hops.get(i - 1)?.to else @send.source
+    is_preferred(best, earlier, @send.target)
+      and (@packet.walk is not none or is_closer(best, earlier, @send.target))
   }
 
   // The links that a walk watches for are ones that it has really taken.
@@ -86,7 +105,7 @@ pub fn Journey.record(edit self, handling: Handling) -> Outcome? {
   proved require handling.is_fair(@holder(), @packet)
   claim @number == old @number and @send == old @send and @hop_limit == old @hop_limit
   claim if result is none { @packet.hops_left < old @packet.hops_left }
-  claim if result is some(outcome) { (outcome is :delivered) == (@holder() == @send.target) }
+  claim if result is some(outcome) { (outcome is :delivered) == (handling.decision is :deliver) }
   claim if handling.decision is :forward(to, next) {
     @hops.last() is some(hop) and hop.to == to and @hops == old @hops + [hop] and @packet == next
   } else {

@@ -107,7 +107,7 @@ pub fn Network.hand_to(edit self, here: Point, packet: Packet, now: Int) -> Hand
 
   // A radio that routes a packet knows nothing from before its crash, and everyone who answered as
   // it restarted. At the tick of the restart, that's just the radios whose beacons reach it then.
-  claim if result is not none and here != packet.target and packet.hops_left > 0 {
+  claim if result is not none and forwarding.needs_table(here, packet) {
     start = @scenario.faults.started_at(here, now)
     every other: Point {
       (if @knows(here, other) { @scenario.is_heard_since(here, other, start, now) })

@@ -15,13 +15,16 @@ pub type Radio { pub readonly position: Point, last_heard: Map<Point, Round> }
 pub data Handling { decision: Decision, silent: List<Point> }
 
 pub spec fn Handling.is_fair(self, here: Point, packet: Packet) -> Bool {
+  has_arrived = forwarding.has_arrived(here, packet)
   match @decision {
-    :deliver => here == packet.target
-    :forward(to, next) => forwarding.is_fair_hop(here, packet, to, next)
-    :drop(:out_of_hops) => here != packet.target and packet.hops_left == 0
-    :drop(:no_neighbors) => here != packet.target and packet.hops_left > 0
+    :deliver => {
+      has_arrived or (forwarding.is_best(here, packet) and packet.walk?.lap.first_link.from == here)
+    }
+    :forward(to, next) => not has_arrived and forwarding.is_fair_hop(here, packet, to, next)
+    :drop(:out_of_hops) => not has_arrived and packet.hops_left == 0
+    :drop(:no_neighbors) => not has_arrived and packet.hops_left > 0
     :drop(:no_way_closer | :circling) => {
-      here != packet.target
+      not has_arrived
         and packet.hops_left > 0
         and not forwarding.is_free(here, packet)
         and packet.walk is some(walk)

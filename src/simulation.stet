@@ -24,6 +24,7 @@ pub fn run(scenario: Scenario) -> List<Ending> {
   claim every ending in result { is_possible(ending.journey, scenario) }
   claim every ending in result { is_greedy(ending.journey, scenario) }
   claim every ending in result { is_true_outcome(ending.outcome, ending.journey, scenario) }
+  claim every ending in result { respects_distance(ending) }
 
   // Packets end in the order of time, and within a tick in the script's.
   claim every i in 1..result.size { is_no_later(result[i - 1].journey, result[i].journey) }
@@ -118,8 +119,10 @@ spec fn is_true_outcome(outcome: Outcome, journey: Journey, scenario: Scenario) 
 
   if not scenario.faults.is_up(journey.holder(), journey.now()) {
     outcome is :holder_down
-  } else if journey.holder() == journey.send.target {
+  } else if journey.send.aim.is_met(journey.holder(), journey.send.target) {
     outcome is :delivered
+  } else if outcome is :delivered {
+    journey.send.aim is :nearest and ends_at_best(journey)
   } else if journey.hops.size == scenario.hop_limit {
     outcome is :dropped(:out_of_hops)
   } else if outcome is :dropped(:no_neighbors) {
@@ -129,6 +132,29 @@ spec fn is_true_outcome(outcome: Outcome, journey: Journey, scenario: Scenario) 
       and not forwarding.is_free(journey.holder(), journey.packet)
       and journey.has_come_back()
   }
+}
+
+// No radio that has held the packet beats its last holder, which got it on a walk that has either
+// come back to it or is on its second round.
+spec fn ends_at_best(journey: Journey) -> Bool {
+  not forwarding.is_free(journey.holder(), journey.packet)
+    and (journey.has_come_back() or journey.packet.walk?.is_second_round == true)
+    and every hops in 0..journey.hops.size {
+      forwarding.is_preferred(journey.holder(), journey.holder_after(hops), journey.send.target)
+    }
+}
+
+// A packet with a distance is never delivered outside it, nor passed on or dropped inside it.
+spec fn respects_distance(ending: Ending) -> Bool {
+  opaque
+
+  journey = ending.journey
+  :within(distance) = journey.send.aim else return true
+  ends_inside = geometry.is_within(journey.holder(), journey.send.target, distance)
+  (ending.outcome is :holder_down or (ending.outcome is :delivered) == ends_inside)
+    and every hops in 0..journey.hops.size {
+      not geometry.is_within(journey.holder_after(hops), journey.send.target, distance)
+    }
 }
 
 // Packets share the radios' tables, so their order matters. Within a tick it's the script's.
@@ -145,6 +171,7 @@ fn advance(edit journey: Journey, edit network: Network) -> Outcome? {
   claim is_greedy(journey, network.scenario)
   claim if result is none { journey.packet.hops_left < old journey.packet.hops_left }
   claim if result is some(outcome) { is_true_outcome(outcome, journey, network.scenario) }
+  claim if result is some(outcome) { respects_distance(Ending { journey, outcome }) }
 
   handling =
     network.hand_to(journey.holder(), journey.packet, journey.now()) else return :holder_down

@@ -13,6 +13,40 @@ pub spec fn records_link(before: Packet, link: Link, after: Packet) -> Bool {
   walk.came_from == link.from and (is_new or goes_on)
 }
 
+// After a hop, a walk's best radio is the nearer of its sender and the best until then.
+pub spec fn keeps_best(here: Point, before: Packet, after: Packet) -> Bool {
+  walk = after.walk else return true
+  if before.walk is some(was) and not is_free(here, before) {
+    walk.best == if is_preferred(here, was.best, before.target) { here } else { was.best }
+  } else {
+    walk.best == here
+  }
+}
+
+// Whether a packet for the nearest radio is still on a walk here, and this is the walk's best.
+pub spec fn is_best(here: Point, packet: Packet) -> Bool {
+  packet.aim is :nearest
+    and not is_free(here, packet)
+    and packet.walk is some(walk)
+    and is_preferred(here, walk.best, packet.target)
+}
+
+// Whether a radio takes the packet as soon as it holds it.
+pub spec fn has_arrived(here: Point, packet: Packet) -> Bool {
+  packet.aim.is_met(here, packet.target)
+    or (is_best(here, packet) and packet.walk?.is_second_round == true)
+}
+
+// Whether the best radio finds that the whole boundary has been walked.
+pub spec fn ends_first_round(here: Point, neighbors: [Point], packet: Packet) -> Bool {
+  walk = packet.walk else return false
+  kept = links.kept(here, neighbors)
+  is_best(here, packet)
+    and walk.lap.first_link.from == here
+    and is_first_turn(here, kept, walk.came_from, walk.lap.first_link.to)
+    and every end in kept { exit_at(here, end, packet.target, walk) is none }
+}
+
 // Whether `to` is the first kept link counterclockwise from the direction of `after`.
 pub spec fn is_first_turn(here: Point, kept: [Point], after: Point, to: Point) -> Bool {
   sweep = Sweep { center: here, start: after }
@@ -31,11 +65,24 @@ pub spec fn exit_at(here: Point, end: Point, target: Point, walk: Walk) -> Cross
 }
 
 // The walk takes the first turn after the link that it came by, unless its lap remembers that link.
-pub spec fn follows_boundary(here: Point, kept: [Point], walk: Walk, decision: Decision) -> Bool {
+// A packet for the nearest radio takes the lap's first link once more, to start its second round.
+pub spec fn follows_boundary(
+  here: Point,
+  kept: [Point],
+  aim: Aim,
+  walk: Walk,
+  decision: Decision,
+) -> Bool {
   any to in kept {
     link = Link { from: here, to }
     is_first_turn(here, kept, walk.came_from, to)
-      and if link == walk.lap.first_link {
+      and if link == walk.lap.first_link and aim is :nearest and not walk.is_second_round {
+        decision is :forward(chosen, next)
+          and chosen == to
+          and next.walk?.entered_at == walk.entered_at
+          and next.walk?.is_second_round == true
+          and next.walk?.lap == Lap.new(link, next.hops_left)
+      } else if link == walk.lap.first_link {
         decision is :drop(:no_way_closer)
       } else if link == walk.lap.checkpoint {
         decision is :drop(:circling)
@@ -43,6 +90,7 @@ pub spec fn follows_boundary(here: Point, kept: [Point], walk: Walk, decision: D
         decision is :forward(chosen, next)
           and chosen == to
           and next.walk?.entered_at == walk.entered_at
+          and next.walk?.is_second_round == walk.is_second_round
           and next.walk?.lap == walk.lap.extended(link, next.hops_left)
       }
   }
@@ -59,6 +107,7 @@ pub spec fn takes_farthest_exit(
   :forward(to, next) = decision else return false
   moved = next.walk else return false
   moved.lap == Lap.new(Link { from: here, to }, next.hops_left)
+    and moved.is_second_round == walk.is_second_round
     and has_no_exit_beyond(moved.entered_at, here, kept, target, walk)
     and any end in kept {
       exit_at(here, end, target, walk) == moved.entered_at and is_first_turn(here, kept, end, to)

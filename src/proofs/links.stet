@@ -46,6 +46,22 @@ pub proof fn radio_in_line_blocks(a: Point, middle: Point, b: Point) {
   claim blocks(middle, a, b)
 }
 
+// So a radio never keeps two links in the same direction.
+pub proof fn same_direction_blocks(here: Point, a: Point, b: Point) {
+  require a != b, cross(here, a, b) == 0, dot(here, a, b) > 0
+  claim blocks(a, here, b) or blocks(b, here, a)
+
+  prove dot(here, a, b) * dot(here, a, b) + cross(here, a, b) * cross(here, a, b)
+    == dot(here, a, a) * dot(here, b, b)
+
+  one_is_no_larger(dot(here, a, a), dot(here, b, b), dot(here, a, b))
+}
+
+proof fn one_is_no_larger(p: Int, q: Int, mean: Int) {
+  require mean > 0, mean * mean == p * q
+  claim p <= mean or q <= mean
+}
+
 // If a link cuts the line from a radio to a target, and neither of its ends is closer to the
 // target, then that radio stands in its circle.
 pub proof fn fence_is_blocked(start: Point, target: Point, a: Point, b: Point) {
