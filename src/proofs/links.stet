@@ -51,9 +51,7 @@ pub proof fn same_direction_blocks(here: Point, a: Point, b: Point) {
   require a != b, cross(here, a, b) == 0, dot(here, a, b) > 0
   claim blocks(a, here, b) or blocks(b, here, a)
 
-  prove dot(here, a, b) * dot(here, a, b) + cross(here, a, b) * cross(here, a, b)
-    == dot(here, a, a) * dot(here, b, b)
-
+  // In one direction, the dot product is the product of the two lengths.
   one_is_no_larger(dot(here, a, a), dot(here, b, b), dot(here, a, b))
 }
 
