@@ -2,6 +2,7 @@ import graph
 import ./forwarding { Failure }
 import ./geometry { Point }
 import ./maps { at, in_range }
+import ./model
 import ./scenario { Send }
 import ./script
 import ./worlds { Fault, Kind, Trip, World }
@@ -86,6 +87,22 @@ test "matches the model on maps that have every outcome, and repeated changes of
   for outcome in outcomes { expect seen.any(trip => trip.outcome == outcome) }
   expect seen.any(trip => trip.hops.count(hop => hop.changes_gap) >= 2)
   expect seen.any(trip => trip.silences.size >= 2)
+}
+
+test "matches the model on maps where packets for the nearest radio have every outcome" {
+  var seen = List<Trip>()
+  for kind in Kind.all {
+    for seed in 0..100 {
+      world = worlds.draw_with_aims(kind, seed)
+      trips = world.play()
+      expect simulated_trips(world) == trips
+      seen.append(trips.filter(trip => trip.send.aim is :nearest))
+    }
+  }
+
+  outcomes = Failure.all.map(failure => Outcome.dropped(failure)) + [:delivered, :holder_down]
+  for outcome in outcomes { expect seen.any(trip => trip.outcome == outcome) }
+  expect seen.any(trip => trip.outcome == :delivered and trip.hops.any(hop => hop.changes_gap))
 }
 
 test "matches the model wherever a neighbor's fault falls around a restart" {
@@ -195,4 +212,20 @@ test "a closer radio ends a second round, and the next walk has two rounds of it
   closer = "radio E 3 1\nradio F 3 3\nlose E from 0 until 5\nlose F from 0 until 5"
   expect trip_around_square("send D near 2 2 at 0\nbeacons every 5\n{closer}")
     == ("DCBADCFEADFE", :delivered)
+}
+
+test "once the faults are over, connected senders all reach the same nearest radio" (seed: u32) {
+  var world = World { ..worlds.draw(:crowded, seed), hop_limit: 1000 }
+  last_fault_ends = (world.crashes + world.losses).filter_map(fault => fault.until).max() else 0
+  healed_at = last_fault_ends.round_up(world.interval)
+  world.sends.append(world.sends.map(send => Send { ..send, aim: :nearest, at: healed_at }))
+  for trip in simulated_trips(world).filter(trip => trip.send.aim is :nearest) {
+    reached = graph.reachable([trip.send.source], here => {
+      in_range(world.radios, here, world.range * world.range)
+    })
+
+    expect trip.holder() == model.nearest(reached.keys(), trip.send.target)
+    expect (trip.outcome == :delivered)
+      == (reached.size > 1 or trip.send.source == trip.send.target)
+  }
 }
