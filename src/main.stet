@@ -9,7 +9,8 @@ import ./script
 import ./simulation
 
 // Routes packets among simulated radios, and prints each one's path. The script has lines such as
-// "range 10", "radio A 0 0", "send A to B at 5", "crash B from 3" and "lose A from 0 until 30".
+// "range 10", "radio A 0 0", "send A to B at 5", "send A to B within 3 at 5",
+// "send A near 4 2 at 5", "crash B from 3" and "lose A from 0 until 30".
 data Options {
   script: cli.File?,  // standard input is read if there's none
 }
