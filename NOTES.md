@@ -1,7 +1,11 @@
 # Notes
 
 ## Open questions
-None.
+- With `hold packets`, what should be printed if the radio never learns a neighbor and never crashes?
+  Its packet would wait forever, which rule 4 forbids. So the simulation records the failure at the
+  tick when that wait would begin, with "knew of no neighbor" and no `waited` line, just as without
+  the setting. No real radio could tell that its wait is endless. A time limit on waits would be the
+  other way to end them.
 
 ## Rules that must always hold
 1. A packet that isn't on a boundary walk goes to the neighbor nearest its destination, and only if
@@ -24,6 +28,7 @@ None.
 13. With true tables and enough hops, a `near` packet whose sender has a neighbor ends at the nearest
     radio that a chain of links leads to, so connected senders all reach the same one. Likewise, a
     `within` packet arrives whenever a chain leads inside its distance.
+14. No packet waits at a radio that knows a neighbor.
 
 Rules 1 to 11 cover `within` and `near` packets too. Their destination is their place.
 
@@ -54,20 +59,28 @@ Rules 1 to 11 cover `within` and `near` packets too. Their destination is their 
   neighbor. Walking a whole boundary again fails, and so does going in circles on either round.
 - A change of boundary keeps a walk's best radio and its round. A strictly closer radio ends the walk
   on either round, and the next walk starts afresh.
-- A sender that knows no neighbor drops a `near` packet, unless it stands exactly at the place.
+- A sender that knows no neighbor drops or holds a `near` packet, unless it stands exactly at the
+  place.
 - Within a tick, crashes and restarts come first, then beacons, whether regular or asked for, then
   packets in the script's order. So two radios that restart together can learn each other.
 - A radio restarts at the first tick when it's up again, so crashes that overlap or touch make one
   restart.
 - A radio asks for beacons once, as it restarts. That takes no time, costs no hop and prints nothing.
   A radio that it missed stays unknown until a regular beacon gets through. If it heard nobody, it
-  drops packets as any radio that knows no neighbor does.
+  drops or holds packets as any radio that knows no neighbor does.
 - Only the radio that asks learns anything. A neighbor that had forgotten it waits for its next
   regular beacon, and nobody overhears the answers.
 - A neighbor that was learned by asking is forgotten after three missed regular beacons in a row
   after the restart, or at once if it doesn't answer a packet.
 - A restart at a tick of regular beacons gives just the table that those beacons do.
 - A try that gets no answer costs no hop and no time.
+- With `hold packets`, a packet waits just where it would have failed with "knew of no neighbor", even
+  if the last neighbor has only just failed to answer. One that's taken, or fails for another reason,
+  doesn't wait.
+- A waiting radio asks for nothing, so its wait ends at the first regular beacon that reaches it, or
+  at its crash. If both fall on one tick, the crash comes first, and the packet is lost.
+- As a wait ends, the packet takes its turn in the script's order among that tick's packets, however
+  long each has waited. It has all the hops that it had, and stays on its walk.
 - A radio deals with a packet one tick after it's passed on. If it has crashed by then, the packet is
   lost, even at its destination.
 - Only beacons teach a radio its neighbors, and only beacons are lost. Packets never collide.
