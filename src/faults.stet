@@ -1,6 +1,6 @@
 // When radios are down, and which beacons are lost. A radio is known by its position.
 import ./geometry { Point }
-import ./schedule { Schedule, Span }
+import ./schedule { Schedule, Span, Tick }
 
 pub data Crash { radio: Point, span: Span }
 
@@ -90,6 +90,11 @@ pub fn Faults.started_at(self, radio: Point, now: Int) -> Int {
   @outages.get(radio)?.last_end(now) else 0
 }
 
+// When a radio that's up now next goes down, if it ever does.
+pub fn Faults.next_crash(self, radio: Point, now: Int) -> Tick? {
+  (try @outages.get(radio)).next_start(now)
+}
+
 // Whether no crash of this radio starts or ends after `first`, up to and including `last`.
 pub fn Faults.is_steady(self, radio: Point, first: Int, last: Int) -> Bool {
   @outages.get(radio)?.is_steady(first, last) else true
@@ -111,6 +116,26 @@ pub fn Faults.is_beacon_lost(self, sender: Point, listener: Point, now: Int) -> 
 
 pub spec fn Faults.ever_loses_beacons(self, sender: Point, listener: Point) -> Bool {
   @losses.has((sender, some(listener))) or @losses.has((sender, none))
+}
+
+// Whether a radio is up, and its beacons aren't lost to everyone.
+pub fn Faults.is_on_air(self, sender: Point, now: Int) -> Bool {
+  @is_up(sender, now) and not @has_loss(sender, none, now)
+}
+
+// Each tick at which a fault ends that kept the radio off the air.
+pub fn Faults.off_air_ends(self, sender: Point) -> List<Tick> {
+  (@outages.get(sender)?.ends else []) + @loss_ends(sender, none)
+}
+
+// Each tick at which a loss ends that names this listener, or with none, that names no listener.
+pub fn Faults.loss_ends(self, sender: Point, listener: Point?) -> List<Tick> {
+  @losses.get((sender, listener))?.ends else []
+}
+
+// Each sender and listener that a loss names together.
+pub fn Faults.lossy_links(self) -> List<(Point, Point)> {
+  @losses.keys().filter_map(((sender, listener)) => (sender, try listener))
 }
 
 fn Faults.has_loss(self, sender: Point, listener: Point?, now: Int) -> Bool {

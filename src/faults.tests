@@ -17,3 +17,10 @@ test "beacons are lost in one direction, to one listener or to all" {
   expect not faults.is_beacon_lost(b, a, 0) and not faults.is_beacon_lost(a, c, 0)
   expect faults.is_beacon_lost(a, b, 20) and faults.is_beacon_lost(a, c, 20)
 }
+
+test "the next crash is the first to start, in whatever order they're given" {
+  spans = [Span { from: 9, until: 10 }, Span { from: 3, until: 6 }, Span { from: 2, until: 4 }]
+  faults = Faults(spans.map(span => Crash { radio: at(0, 0), span }), [])
+  expect [0, 1, 6, 8, 10].map(now => faults.next_crash(at(0, 0), now)) == [2, 2, 9, 9, none]
+  expect faults.next_crash(at(1, 0), 0) is none
+}

@@ -11,7 +11,7 @@ pub data Span { from: Tick, until: Tick? = none } where not (until is some(end) 
 pub spec fn Span.has(self, now: Int) -> Bool { @from <= now and not @has_ended(now) }
 pub spec fn Span.has_ended(self, now: Int) -> Bool { @until is some(end) and end <= now }
 
-pub type Schedule { starts: List<Tick>, ends: List<Tick> }
+pub type Schedule { starts: List<Tick>, pub readonly ends: List<Tick> }
   claim @starts.is_sorted() and @ends.is_sorted()
 
   // A span starts before it ends.
@@ -55,6 +55,9 @@ pub fn Schedule.last_end(self, now: Int) -> Tick? {
 
   @ends.get(count_up_to(@ends, now) - 1)
 }
+
+// The first tick after `now` at which a span starts.
+pub fn Schedule.next_start(self, now: Int) -> Tick? { @starts.get(count_up_to(@starts, now)) }
 
 // Whether no span starts or ends after `first`, up to and including `last`.
 pub fn Schedule.is_steady(self, first: Int, last: Int) -> Bool {
