@@ -5,11 +5,14 @@ import ./laps { Link }
 import ./radio { Handling }
 import ./scenario { Send }
 
-// stuck_at is set if the hop is part of a boundary walk.
-pub data Hop { to: Point, stuck_at: Point?, changes_gap: Bool }
+// The packet is passed on at tick `at`. stuck_at is set if the hop is part of a boundary walk.
+pub data Hop { to: Point, at: Int, stuck_at: Point?, changes_gap: Bool }
 
 // A neighbor that didn't answer when a radio tried to pass it the packet.
 pub data Silence { sender: Point, neighbor: Point, at: Int }
+
+// A radio that knew no neighbor kept the packet, until it learned one or crashed.
+pub data Wait { radio: Point, from: Int, until: Int }
 
 pub type Outcome = delivered | dropped(Failure) | holder_down
 
@@ -19,7 +22,9 @@ pub type Journey {
   pub readonly hop_limit: Size,
   pub readonly hops: List<Hop> = [],
   pub readonly silences: List<Silence> = [],
+  pub readonly waits: List<Wait> = [],
   pub readonly packet: Packet,
+  tick: Int,
 }
   claim @hops.size + @packet.hops_left == @hop_limit
   claim @packet.target == @send.target and @packet.aim == @send.aim
@@ -79,7 +84,7 @@ spec fn has_walked(source: Point, hops: [Hop], stuck_at: Point, link: Link) -> B
 
 pub fn Journey.new(number: Int, send: Send, hop_limit: Size) -> Journey {
   packet = Packet { target: send.target, aim: send.aim, hops_left: hop_limit }
-  Journey { number, send, hop_limit, packet }
+  Journey { number, send, hop_limit, packet, tick: send.at }
 }
 
 // The radio that has the packet.
@@ -98,7 +103,12 @@ pub spec fn Journey.has_come_back(self) -> Bool {
 }
 
 // The tick at which the holder deals with the packet. Each hop takes one.
-pub fn Journey.now(self) -> Int { @send.at + @hops.size }
+pub fn Journey.now(self) -> Int { @tick }
+
+pub fn Journey.wait(edit self, until: Int) {
+  @waits.push(Wait { radio: @holder(), from: @tick, until })
+  @tick = until
+}
 
 // Records what the holder did, and returns the outcome if that was the end.
 pub fn Journey.record(edit self, handling: Handling) -> Outcome? {
@@ -132,8 +142,10 @@ pub fn Journey.record(edit self, handling: Handling) -> Outcome? {
     :deliver => :delivered
     :drop(failure) => :dropped(failure)
     :forward(to, next) => {
-      @hops.push(Hop { to, stuck_at: next.walk?.stuck_at, changes_gap: changes_gap(@packet, next) })
+      stuck_at = next.walk?.stuck_at
+      @hops.push(Hop { to, at: @tick, stuck_at, changes_gap: changes_gap(@packet, next) })
       @packet = next
+      @tick += 1
       none
     }
   }

@@ -6,6 +6,7 @@
 // A radio asks for beacons as it restarts. The answers stand in for the round that's under way, so
 // it keeps them until it has missed the next three.
 import ./coverage { Coverage }
+import ./forecast { Forecast }
 import ./forwarding { Packet }
 import ./geometry { Point }
 import ./radio { Handling, Radio, Round }
@@ -17,6 +18,7 @@ pub type Network {
   pub readonly scenario: read Scenario,
   coverage: Coverage,
   stations: Map<Point, Station>,
+  forecast: Forecast?,                                 // It's only made if radios hold packets.
   pub readonly clock: ProofOnly<Int> = proof_only(0),  // The tick of the latest packet.
 }
   claim every position, station in @stations { station.radio.position == position }
@@ -79,6 +81,7 @@ pub fn Network.new(scenario: Scenario) -> Network {
     scenario,
     coverage: Coverage.new(scenario.names.keys(), scenario.range),
     stations: Map(),
+    forecast: if scenario.holds_packets { Forecast(scenario) } else { none },
   }
 }
 
@@ -141,6 +144,15 @@ pub fn Network.hand_to(edit self, here: Point, packet: Packet, now: Int) -> Hand
 
   station.catch_up(@scenario, @coverage, now)
   station.radio.handle(packet, to => faults.is_up(to, now))
+}
+
+// How long a working radio that knows no neighbor keeps a packet: until it learns one, or crashes.
+// This is none if radios don't hold packets. It's also none if neither ever happens, because every
+// packet has to end.
+pub fn Network.end_of_wait(self, here: Point, now: Int) -> Int? {
+  beacon = (try @forecast).next_beacon(here, now, @coverage)
+  crash = @scenario.faults.next_crash(here, now) else return beacon
+  min(beacon else crash, crash)
 }
 
 // Delivers the beacons that the radio hasn't had yet, apart from any that it would have forgotten.

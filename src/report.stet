@@ -70,6 +70,11 @@ fn paragraph(scenario: Scenario, ending: Ending) -> Text {
     out.add("  no answer: {sender} tried {neighbor} at tick {silence.at}\n")
   }
 
+  for wait in journey.waits {
+    holder = scenario.name(wait.radio)
+    out.add("  waited: at {holder} from tick {wait.from} until tick {wait.until}\n")
+  }
+
   time = "at tick {journey.now()} after {counted(journey.hops.size, "hop")}"
   if failure_reason(ending.outcome, scenario.name(journey.holder())) is some(reason) {
     out + "  failed {time}: {reason}\n"

@@ -11,6 +11,7 @@ pub data Scenario {
   range: Positive,
   beacon_interval: Positive = 10,
   hop_limit: Size = 255,
+  holds_packets: Bool = false,  // Whether a radio that knows no neighbor waits until it learns one.
   faults: Faults = Faults.new([], []),
   sends: List<Send> = [],
 }

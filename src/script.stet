@@ -18,6 +18,7 @@ table Keyword | usage: Str {
   send        | "send NAME to NAME at TICK, or send NAME to X Y at TICK"
   crash       | "crash NAME from TICK [until TICK]"
   lose        | "lose NAME [to NAME] from TICK [until TICK]"
+  hold        | "hold packets"
 }
 
 const place_usage = "where PLACE is NAME or X Y"
@@ -64,7 +65,7 @@ fn Reader.read_line(edit self, words: [Str]) {
     fail BadLine { message: "{words[0]} isn't one of {known}" }
   }
 
-  if keyword is :range | :beacons | :hops {
+  if keyword is :range | :beacons | :hops | :hold {
     if @settings_seen.has(keyword) { fail BadLine { message: "{keyword.name} is set twice" } }
     @settings_seen.add(keyword)
   }
@@ -75,6 +76,7 @@ fn Reader.read_line(edit self, words: [Str]) {
       @scenario.beacon_interval = number(ticks, "the interval", 1, max_tick)
     }
     ["hops", limit] => @scenario.hop_limit = number(limit, "the hop limit", 0, Size.largest())
+    ["hold", "packets"] => @scenario.holds_packets = true
     ["radio", name, x, y] => @place(name, point(x, y))
     ["send", source, "to", target, "at", at] => @send(source, @find(target), :exact, at)
     ["send", source, "to", x, y, "at", at] => @send(source, point(x, y), :exact, at)

@@ -12,12 +12,14 @@ test "every kind of line is read, in any order" {
     radio A 0 0
     radio B 3 -4
     hops 9
+    hold packets
     beacons every 4
     range 5
     """)
 
   (a, b) = (at(0, 0), at(3, -4))
   expect (parsed.range, parsed.beacon_interval, parsed.hop_limit) == (5, 4, 9)
+  expect parsed.holds_packets
   expect parsed.names.keys() == [a, b] and parsed.names.values() == ["A", "B"]
   expect parsed.sends
     == [Send { source: a, target: b, at: 7 }, Send { source: b, target: at(-3, 4), at: 0 }]
@@ -38,8 +40,11 @@ fn complaint(line: Str) -> Text {
 }
 
 test "a mistake is explained, with its line" {
-  expect complaint("jump") == "jump isn't one of range, beacons, hops, radio, send, crash, lose"
+  expect complaint("jump")
+    == "jump isn't one of range, beacons, hops, radio, send, crash, lose, hold"
   expect complaint("range 6") == "range is set twice"
+  expect complaint("hold") == "expected hold packets"
+  expect complaint("hold packets 5") == "expected hold packets"
   expect complaint("radio B 1") == "expected radio NAME X Y"
   expect complaint("radio A 1 1") == "there's already a radio named A"
   expect complaint("radio B 0 0") == "B is at the same position as A"
@@ -69,10 +74,11 @@ test "the range has no default" { expect parse("radio A 0 0") fails Mistake { li
 test "the other settings have defaults" {
   parsed = parse("range 1")
   expect (parsed.beacon_interval, parsed.hop_limit) == (10, 255)
+  expect not parsed.holds_packets
 }
 
 test "no setting can be given twice" {
-  line = each("range 1", "beacons every 1", "hops 1")
+  line = each("range 1", "beacons every 1", "hops 1", "hold packets")
   expect parse("{line}\n{line}") fails Mistake { line: 2, .. }
 }
 

@@ -60,8 +60,8 @@ pub fn run(scenario: Scenario) -> List<Ending> {
 
     var journey = pending.pop(is_due_before) else return endings
 
-    // No packet takes a step while an earlier one is waiting.
-    prove every waiting in pending.items() { is_no_later(journey, waiting) }
+    // No packet takes a step while an earlier one is due.
+    prove every other in pending.items() { is_no_later(journey, other) }
     if advance(edit journey, edit network) is some(outcome) {
       endings.push(Ending { journey, outcome })
     } else {
@@ -85,8 +85,8 @@ spec fn is_possible(journey: Journey, scenario: Scenario) -> Bool {
 
   hops_are_real = every index, hop in journey.hops {
     scenario.is_neighbor(journey.holder_after(index), hop.to)
-      and scenario.faults.is_up(journey.holder_after(index), journey.send.at + index)
-      and scenario.faults.is_up(hop.to, journey.send.at + index)
+      and scenario.faults.is_up(journey.holder_after(index), hop.at)
+      and scenario.faults.is_up(hop.to, hop.at)
   }
 
   hops_are_real and every silence in journey.silences {
@@ -160,7 +160,7 @@ spec fn respects_distance(ending: Ending) -> Bool {
 // Packets share the radios' tables, so their order matters. Within a tick it's the script's.
 fn is_due_before(a: Journey, b: Journey) -> Bool { (a.now(), a.number) < (b.now(), b.number) }
 
-// Takes one hop, or else returns the outcome.
+// Takes one hop or starts a wait, or else returns the outcome.
 fn advance(edit journey: Journey, edit network: Network) -> Outcome? {
   proved require is_scripted(journey, network.scenario), is_possible(journey, network.scenario)
   proved require is_greedy(journey, network.scenario), network.clock <= journey.now()
@@ -175,5 +175,9 @@ fn advance(edit journey: Journey, edit network: Network) -> Outcome? {
 
   handling =
     network.hand_to(journey.holder(), journey.packet, journey.now()) else return :holder_down
-  journey.record(handling)
+  outcome = journey.record(handling)
+  if outcome is not some(:dropped(:no_neighbors)) { return outcome }
+
+  journey.wait(until: network.end_of_wait(journey.holder(), journey.now()) else return outcome)
+  none
 }

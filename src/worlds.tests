@@ -117,7 +117,7 @@ fn World.step(
           and walk.links.size == 1
           and walk.entered_at > 0.0
           and walk.round == detour?.round
-        trip.hops.push(Hop { to, stuck_at: next?.stuck_at, changes_gap })
+        trip.hops.push(Hop { to, at: now, stuck_at: next?.stuck_at, changes_gap })
         detour = next
         return none
       }
