@@ -41,7 +41,7 @@ fn expected_detours(trip: Trip) -> List<Text> {
 }
 
 fn nearest_working(world: World, trip: Trip) -> Point {
-  up = world.radios.filter(radio => world.is_up(radio, trip.send.at + trip.hops.size))
+  up = world.radios.filter(radio => world.is_up(radio, trip.last_tick()))
   model.nearest(up, trip.send.target)
 }
 
@@ -78,7 +78,7 @@ fn expected_finding(world: World, trip: Trip, now: Int) -> Text {
 }
 
 fn expected_ending(world: World, trip: Trip) -> List<Text> {
-  (holder, now) = (name(trip.holder()), trip.send.at + trip.hops.size)
+  (holder, now) = (name(trip.holder()), trip.last_tick())
   time = "at tick {now} after {trip.hops.size} {if trip.hops.size == 1 { "hop" } else { "hops" }}"
   match trip.outcome else panic("every trip has ended") {
     :delivered if trip.send.aim is :exact => ["delivered {time}"]
@@ -118,7 +118,11 @@ fn expected_text(world: World) -> Text {
       "no answer: {name(silence.sender)} tried {name(silence.neighbor)} at tick {silence.at}"
     })
 
-    for line in expected_detours(trip) + tries + expected_ending(world, trip) {
+    waits = trip.waits.map(wait => {
+      "waited: at {name(wait.radio)} from tick {wait.from} until tick {wait.until}"
+    })
+
+    for line in expected_detours(trip) + tries + waits + expected_ending(world, trip) {
       out += "  {line}\n"
     }
 
@@ -142,6 +146,10 @@ test "the whole report is the one that the model gives" (seed: u32) {
 
 test "the whole report is the model's with packets of every kind" (seed: u32) {
   for kind in Kind.all { expect_model_report(worlds.draw_with_aims(kind, seed)) }
+}
+
+test "the whole report is the model's when radios hold packets" (seed: u32) {
+  for kind in Kind.all { expect_model_report(worlds.draw_with_waits(kind, seed)) }
 }
 
 test "the report matches the model when every kind of number in it is over 999" {

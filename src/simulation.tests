@@ -52,6 +52,7 @@ fn simulated_trips(world: World) -> List<Trip> {
       send: journey.send,
       hops: journey.hops,
       silences: journey.silences,
+      waits: journey.waits,
       outcome: ending.outcome,
     }
   })
@@ -103,6 +104,37 @@ test "matches the model on maps where packets for the nearest radio have every o
   outcomes = Failure.all.map(failure => Outcome.dropped(failure)) + [:delivered, :holder_down]
   for outcome in outcomes { expect seen.any(trip => trip.outcome == outcome) }
   expect seen.any(trip => trip.outcome == :delivered and trip.hops.any(hop => hop.changes_gap))
+}
+
+test "matches the model on maps where packets wait, and then have every outcome" {
+  var seen = List<Trip>()
+  for kind in Kind.all {
+    for seed in 0..100 {
+      world = worlds.draw_with_waits(kind, seed)
+      trips = world.play()
+      expect simulated_trips(world) == trips
+      seen.append(trips.filter(trip => not trip.waits.is_empty()))
+    }
+  }
+
+  outcomes = Failure.all.map(failure => Outcome.dropped(failure)) + [:delivered, :holder_down]
+  for outcome in outcomes { expect seen.any(trip => trip.outcome == outcome) }
+  expect seen.any(trip => trip.waits.size >= 2)
+  expect seen.any(trip => trip.silences.any(silence => silence.at == trip.waits[0].from))
+}
+
+test "matches the model wherever a crash and a neighbor's fault fall around a wait" {
+  (a, b) = (at(0, 0), at(2, 0))
+  var world = World { radios: [a, b], range: 2, interval: 3, hop_limit: 9, holds_packets: true }
+  (crash_at, from) = (each(1..=10), each(0..=4))
+  world.crashes.push(Fault { radio: a, from: crash_at, until: crash_at + 1 })
+  until: Int? = each(some(from + 1), some(9), none)
+  fault = Fault { radio: b, from, until }
+  if each(true, false) { world.crashes.push(fault) } else { world.losses.push(fault) }
+
+  // The later a packet is sent, the earlier it is in the script.
+  for now in reverse 0..14 { world.sends.push(Send { source: a, target: b, at: now }) }
+  expect simulated_trips(world) == world.play()
 }
 
 test "matches the model wherever a neighbor's fault falls around a restart" {
@@ -228,4 +260,33 @@ test "once the faults are over, connected senders all reach the same nearest rad
     expect (trip.outcome == :delivered)
       == (reached.size > 1 or trip.send.source == trip.send.target)
   }
+}
+
+test "packets whose waits end take their turns in the script's order" {
+  // Both reach B at tick 11, where only the first finds that C has crashed.
+  lines = """
+    range 5
+    hold packets
+    radio A 0 0
+    radio B 4 0
+    radio C 8 0
+    lose B to A from 0 until 5
+    crash C from 11
+    send A to C at {each(1, 10)}
+    send A to C at 5
+    """
+
+  endings = run(script.parse(lines))
+  expect endings.map(ending => (ending.journey.number, ending.journey.silences.size))
+    == [(0, 1), (1, 0)]
+}
+
+test "the best radio waits on a first round, and not on a second" {
+  first = "crash A from 1 until 2\nlose B to A from 1 until 5\nlose D to A from 1 until 5"
+  expect trip_around_square("hold packets\nsend A near 2 2 at 0\n{first}") == ("ADCBA", :delivered)
+
+  // If it waited here, the last crash would lose the packet.
+  second = "crash A from 3 until 4\nlose B to A from 3\nlose D to A from 3\ncrash A from 9"
+  expect trip_around_square("hold packets\nsend C near 2 2 at 0\n{second}")
+    == ("CBADCBA", :delivered)
 }

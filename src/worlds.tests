@@ -3,7 +3,7 @@
 import random { Rng }
 import ./aims { Aim }
 import ./geometry { Point }
-import ./journey { Hop, Outcome, Silence }
+import ./journey { Hop, Outcome, Silence, Wait }
 import ./maps { at, grid, in_range, squared_gap }
 import ./model { Detour }
 import ./scenario { Send }
@@ -15,6 +15,7 @@ pub data World {
   range: Int,
   interval: Int,
   hop_limit: Int,
+  holds_packets: Bool = false,
   crashes: List<Fault> = [],
   losses: List<Fault> = [],
   sends: List<Send> = [],
@@ -24,11 +25,17 @@ pub data Trip {
   send: Send,
   hops: List<Hop> = [],
   silences: List<Silence> = [],
+  waits: List<Wait> = [],
   outcome: Outcome? = none,
 }
 
 pub fn Trip.path(self) -> List<Point> { [@send.source] + @hops.map(hop => hop.to) }
 pub fn Trip.holder(self) -> Point { @hops.last()?.to else @send.source }
+
+// Each hop takes a tick, and each wait takes its own length.
+pub fn Trip.last_tick(self) -> Int {
+  @send.at + @hops.size + @waits.sum(wait => wait.until - wait.from)
+}
 
 // For each neighbor that a radio knows, how many of its beacons in a row have been missed.
 type Table = Map<Point, Int>
@@ -50,6 +57,7 @@ fn World.hears(self, listener: Point, sender: Point, now: Int) -> Bool {
 pub fn World.play(self) -> List<Trip> {
   var trips = @sends.map(send => Trip { send })
   var detours: List<Detour?> = List.filled(trips.size, none)
+  var held_since: List<Int?> = List.filled(trips.size, none)
   var tables = Map.of(@radios, here => (here, Table()))
   var now = 0
   while trips.any(trip => trip.outcome is none) {
@@ -57,13 +65,33 @@ pub fn World.play(self) -> List<Trip> {
     for number, edit trip in trips {
       if trip.outcome is not none or now < trip.send.at { continue }
       here = trip.holder()
+      if held_since[number] is some(from) {
+        if @is_up(here, now) and tables[here].is_empty() {
+          // A wait that turns out to be endless is recorded as a failure where it began.
+          if now > max(from, @last_change()) + @interval { trip.outcome = :dropped(:no_neighbors) }
+          continue
+        }
+
+        trip.waits.push(Wait { radio: here, from, until: now })
+        held_since[number] = none
+      }
+
       trip.outcome = @step(edit trip, edit detours[number], edit tables[here], now)
+      if @holds_packets and trip.outcome == :dropped(:no_neighbors) {
+        trip.outcome = none
+        held_since[number] = now
+      }
     }
 
     now += 1
   }
 
   trips
+}
+
+// After this tick, every round of beacons is the same.
+fn World.last_change(self) -> Int {
+  (@crashes + @losses).map(fault => fault.until else fault.from).max() else 0
 }
 
 fn World.listen(self, here: Point, edit missed: Table, now: Int) {
@@ -133,6 +161,7 @@ pub fn name(radio: Point) -> Text { "r{radio.x},{radio.y}" }
 
 pub fn World.script(self) -> Text {
   var text = "range {@range}\nbeacons every {@interval}\nhops {@hop_limit}\n"
+  if @holds_packets { text += "hold packets\n" }
   for radio in @radios { text += "radio {name(radio)} {radio.x} {radio.y}\n" }
   for crash in @crashes { text += "crash {crash.words()}\n" }
   for loss in @losses { text += "lose {loss.words()}\n" }
@@ -173,6 +202,23 @@ pub fn draw_with_aims(kind: Kind, seed: Int) -> World {
   for edit send in world.sends {
     choices: List<Aim> = [:exact, :within(rng.below(2 * world.range)), :nearest, :nearest]
     send.aim = choices[rng.below(choices.size)]
+  }
+
+  world
+}
+
+// The same with `hold packets`, and a power cut that leaves many radios knowing nobody. A few never
+// come back.
+pub fn draw_with_waits(kind: Kind, seed: Int) -> World {
+  var world = World { ..draw_with_aims(kind, seed), holds_packets: true }, rng = random.new(seed)
+  for radio in world.radios {
+    if rng.chance(0.5) {
+      world.losses.push(Fault { radio, from: 0, until: rng.between(1, 40) })
+    }
+
+    from = rng.between(15, 25)
+    until: Int? = if rng.chance(0.1) { none } else { from + rng.between(1, 20) }
+    if rng.chance(0.8) { world.crashes.push(Fault { radio, from, until }) }
   }
 
   world
