@@ -6,6 +6,9 @@ import ./coverage { Coverage }
 import ./geometry { Point }
 import ./scenario { Scenario }
 
+// No beacon gets to a radio after `from`, until the one at `until`, if there is one.
+data Lull { from: Int, until: Int? }
+
 pub type Forecast {
   scenario: read Scenario,
 
@@ -14,6 +17,9 @@ pub type Forecast {
 
   // Those that get from a sender to a listener after a loss between just those two.
   back_on_link: Map<(Point, Point), List<Int>> = Map(),
+
+  // Each radio's latest answer, so that all the packets that wait there share one search.
+  lulls: Map<Point, Lull> = Map(),
 }
 
 pub fn Forecast.new(scenario: Scenario) -> Forecast {
@@ -34,9 +40,15 @@ pub fn Forecast.new(scenario: Scenario) -> Forecast {
 }
 
 // The first tick after `now` at which a regular beacon gets to `here`, if one ever does.
-pub fn Forecast.next_beacon(self, here: Point, now: Int, coverage: Coverage) -> Int? {
-  coverage.around(here).filter_map(sender => @first_heard(sender, here, now + 1)).min()
+pub fn Forecast.next_beacon(edit self, here: Point, now: Int, coverage: Coverage) -> Int? {
+  if @lulls.get(here) is some(lull) and lull.has(now) { return lull.until }
+
+  until = coverage.around(here).filter_map(sender => @first_heard(sender, here, now + 1)).min()
+  @lulls[here] = Lull { from: now, until }
+  until
 }
+
+fn Lull.has(self, now: Int) -> Bool { @from <= now and not (@until is some(end) and end <= now) }
 
 // The tick of the sender's first regular beacon, from `start` on, that gets to a listener in range.
 fn Forecast.first_heard(self, sender: Point, listener: Point, start: Int) -> Int? {

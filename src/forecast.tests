@@ -6,7 +6,7 @@ import ./script
 fn next_beacons(lines: Str, ticks: [Int]) -> List<Int?> {
   parsed = script.parse("range 5\nradio A 0 0\nradio B 3 4\nradio C -5 0\nradio Z 6 0\n{lines}")
   coverage = Coverage(parsed.names.keys(), parsed.range)
-  forecast = Forecast(parsed)
+  var forecast = Forecast(parsed)
   ticks.map(now => forecast.next_beacon(at(0, 0), now, coverage))
 }
 
@@ -23,6 +23,10 @@ test "the first neighbor to come back counts" {
 test "a neighbor that's only back between rounds isn't heard" {
   fault = each("crash B", "lose B", "lose B to A")
   expect next_beacons("crash C from 0\n{fault} from 0 until 11\ncrash B from 20", [0]) == [none]
+}
+
+test "an answer isn't reused for an earlier tick" {
+  expect next_beacons("crash C from 0\nlose B from 15", [20, 30, 0]) == [none, none, 10]
 }
 
 test "a loss to another listener doesn't count" {

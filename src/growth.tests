@@ -119,3 +119,36 @@ test "packets for many places are explained quickly, as radios crash on sparse a
 
   expect totals_in_time(lines) == "10000 packets: 0 delivered, 10000 failed"
 }
+
+test "a wait is quick however many faults it outlasts, and however many radios share them" {
+  // These radios can hear only S, whose faults take turns to hide its beacons.
+  var lines: List<Text> = ["range 100", "hold packets", "radio S 0 0"]
+  for i in 0..200 {
+    lines.push("radio r{i} {1 + i / 20} {i % 20}")
+    lines.push("lose r{i} from 0")
+    lines.push("lose S to r{i} from 0 until {1 + i}")
+    for now in 0..25 { lines.push("send r{i} to S at {10 * now}") }
+  }
+
+  other_fault = each("crash S", "lose S", "lose S to r0")
+  for round in 0..30_000 {
+    fault = if round % 2 == 0 { "crash S" } else { other_fault }
+    lines.push("{fault} from {10 * round} until {10 * round + 1}")
+  }
+
+  expect totals_in_time(arranged(lines, :shuffled)) == "5000 packets: 5000 delivered, 0 failed"
+}
+
+test "many packets can wait at a radio that hears none of its many neighbors" {
+  (until, totals) =
+    each((" until 9", "10000 delivered, 0 failed"), ("", "0 delivered, 10000 failed"))
+  var lines: List<Text> = ["range 1000", "hold packets", "radio S 0 0", "radio A 1000 0"]
+  lines.push("lose A from 0{until}")
+  for i, radio in laid_out(:field, 10_000) {
+    lines.push("radio r{i} {radio.x} {radio.y}")
+    lines.push("crash r{i} from 0")
+    lines.push("send S to A at {i % 10}")
+  }
+
+  expect totals_in_time(lines) == "10000 packets: {totals}"
+}

@@ -149,8 +149,9 @@ pub fn Network.hand_to(edit self, here: Point, packet: Packet, now: Int) -> Hand
 // How long a working radio that knows no neighbor keeps a packet: until it learns one, or crashes.
 // This is none if radios don't hold packets. It's also none if neither ever happens, because every
 // packet has to end.
-pub fn Network.end_of_wait(self, here: Point, now: Int) -> Int? {
-  beacon = (try @forecast).next_beacon(here, now, @coverage)
+pub fn Network.end_of_wait(edit self, here: Point, now: Int) -> Int? {
+  edit forecast = @forecast else return none
+  beacon = forecast.next_beacon(here, now, @coverage)
   crash = @scenario.faults.next_crash(here, now) else return beacon
   min(beacon else crash, crash)
 }

@@ -80,3 +80,28 @@ awk 'BEGIN {
 }' > script
 expect_totals "9800 packets: 0 delivered, 9800 failed"
 test "$(grep -c 'no chain of working radios led from r160_160' out)" = 9800
+
+# After a power cut, 100,000 radios wake one by one, and each sends a reading to the next in its row.
+# The first beacons to get through are in the far future.
+awk 'BEGIN {
+  print "range 1\nhold packets"
+  for (x = 0; x < 400; x++) for (y = 0; y < 250; y++) {
+    t = 2 + ++n * 7919 % 9
+    printf "radio r%d_%d %d %d\ncrash r%d_%d from 1 until %d\n", x, y, x, y, x, y, t
+    printf "lose r%d_%d from 1 until 999999999999999995\n", x, y
+    if (x > 0) printf "send r%d_%d to r%d_%d at %d\n", x, y, x - 1, y, t
+  }
+}' > script
+expect_totals "99750 packets: 99750 delivered, 0 failed"
+test "$(grep -c '^  waited: .* until tick 1000000000000000000$' out)" = 99750
+
+# A hears B in every other round, and forgets it at once. Meanwhile C's faults take turns to hide it.
+awk 'BEGIN {
+  print "range 1\nhold packets\nradio A 0 0\nradio B 1 0\nradio C -1 0"
+  for (t = 0; t < 1000000; t += 20) {
+    printf "crash B from %d until %d\nsend A to B at %d\n", t + 2, t + 15, t + 3
+    printf "crash C from %d until %d\nlose C to A from %d until %d\n", t, t + 1, t + 10, t + 11
+  }
+}' > script
+expect_totals "50000 packets: 50000 delivered, 0 failed"
+test "$(grep -c '^  waited: ' out)" = 50000
