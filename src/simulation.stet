@@ -7,6 +7,14 @@ import ./scenario { Scenario }
 
 pub data Ending { journey: Journey, outcome: Outcome }
 
+// A packet's place in the queue. It's kept small, because the queue moves and compares these a lot.
+type Turn { at: Int, number: Int, journey: Box<Journey> }
+  claim @at == @journey.now() and @number == @journey.number
+
+fn Turn.new(take journey: Box<Journey>) -> Turn {
+  Turn { at: journey.now(), number: journey.number, journey }
+}
+
 // Returns how each packet ended, in the order that they did.
 pub fn run(scenario: Scenario) -> List<Ending> {
   claim terminates
@@ -29,43 +37,44 @@ pub fn run(scenario: Scenario) -> List<Ending> {
   // Packets end in the order of time, and within a tick in the script's.
   claim every i in 1..result.size { is_no_later(result[i - 1].journey, result[i].journey) }
 
-  var network = Network(scenario), pending = Heap<Journey>(), endings = List<Ending>()
+  var network = Network(scenario), pending = Heap<Turn>(), endings = List<Ending>()
   for number, send in scenario.sends {
     invariant pending.size == number
     invariant every n: Int {
-      pending.items().count(journey => journey.number == n) == if 0 <= n < number { 1 } else { 0 }
+      pending.items().count(turn => turn.journey.number == n) == if 0 <= n < number { 1 } else { 0 }
     }
 
-    pending.push(Journey(number, send, scenario.hop_limit), is_due_before)
+    pending.push(Turn(Box.of(Journey(number, send, scenario.hop_limit))), is_due_before)
   }
 
   loop {
-    decreases pending.items().sum(journey => journey.packet.hops_left + 1)
+    decreases pending.items().sum(turn => turn.journey.packet.hops_left + 1)
     invariant pending.size + endings.size == scenario.sends.size
-    invariant every journey in pending.items() { is_scripted(journey, scenario) }
-    invariant every journey in pending.items() { is_possible(journey, scenario) }
-    invariant every journey in pending.items() { is_greedy(journey, scenario) }
+    invariant every turn in pending.items() { is_scripted(turn.journey, scenario) }
+    invariant every turn in pending.items() { is_possible(turn.journey, scenario) }
+    invariant every turn in pending.items() { is_greedy(turn.journey, scenario) }
 
     invariant every number in 0..scenario.sends.size {
-      pending.items().count(journey => journey.number == number)
+      pending.items().count(turn => turn.journey.number == number)
           + endings.count(ending => ending.journey.number == number)
         == 1
     }
 
-    invariant every journey in pending.items() { network.clock <= journey.now() }
+    invariant every turn in pending.items() { network.clock <= turn.journey.now() }
     invariant is_heap(pending.items(), is_due_before)
     invariant if endings.last() is some(latest) {
-      every journey in pending.items() { is_no_later(latest.journey, journey) }
+      every turn in pending.items() { is_no_later(latest.journey, turn.journey) }
     }
 
-    var journey = pending.pop(is_due_before) else return endings
+    turn = pending.pop(is_due_before) else return endings
+    var journey = take turn.journey
 
     // No packet takes a step while an earlier one is due.
-    prove every other in pending.items() { is_no_later(journey, other) }
+    prove every other in pending.items() { is_no_later(journey, other.journey) }
     if advance(edit journey, edit network) is some(outcome) {
       endings.push(Ending { journey, outcome })
     } else {
-      pending.push(journey, is_due_before)
+      pending.push(Turn(journey), is_due_before)
     }
   }
 }
@@ -158,7 +167,7 @@ spec fn respects_distance(ending: Ending) -> Bool {
 }
 
 // Packets share the radios' tables, so their order matters. Within a tick it's the script's.
-fn is_due_before(a: Journey, b: Journey) -> Bool { (a.now(), a.number) < (b.now(), b.number) }
+fn is_due_before(a: Turn, b: Turn) -> Bool { (a.at, a.number) < (b.at, b.number) }
 
 // Takes one hop or starts a wait, or else returns the outcome.
 fn advance(edit journey: Journey, edit network: Network) -> Outcome? {
