@@ -92,6 +92,13 @@ pub fn Faults.started_at(self, radio: Point, now: Int) -> Int {
 
 // When a radio that's up now next goes down, if it ever does.
 pub fn Faults.next_crash(self, radio: Point, now: Int) -> Tick? {
+  claim if result is some(crash) { now < crash and not @is_up(radio, crash) }
+  claim every tick: Int {
+    if now <= tick and @is_up(radio, now) and not @is_up(radio, tick) {
+      result is some(crash) and crash <= tick
+    }
+  }
+
   (try @outages.get(radio)).next_start(now)
 }
 
@@ -125,12 +132,36 @@ pub fn Faults.is_on_air(self, sender: Point, now: Int) -> Bool {
 
 // Each tick at which a fault ends that kept the radio off the air.
 pub fn Faults.off_air_ends(self, sender: Point) -> List<Tick> {
+  claim every now: Int {
+    if @is_on_air(sender, now) {
+      since = @on_air_since(sender, now)
+      (since == 0 or (result.has(since) and since <= now))
+        and every tick in since..=now { @is_on_air(sender, tick) }
+    }
+  }
+
   (@outages.get(sender)?.ends else []) + @loss_ends(sender, none)
 }
 
 // Each tick at which a loss ends that names this listener, or with none, that names no listener.
 pub fn Faults.loss_ends(self, sender: Point, listener: Point?) -> List<Tick> {
+  claim every now: Int {
+    if not @has_loss(sender, listener, now) {
+      since = @clear_since(sender, listener, now)
+      (since == 0 or (result.has(since) and since <= now))
+        and every tick in since..=now { not @has_loss(sender, listener, tick) }
+    }
+  }
+
   @losses.get((sender, listener))?.ends else []
+}
+
+pub spec fn Faults.on_air_since(self, sender: Point, now: Int) -> Tick {
+  max(@outages.get(sender)?.last_end(now) else 0, @clear_since(sender, none, now))
+}
+
+pub spec fn Faults.clear_since(self, sender: Point, listener: Point?, now: Int) -> Tick {
+  @losses.get((sender, listener))?.last_end(now) else 0
 }
 
 // Each sender and listener that a loss names together.
@@ -138,6 +169,6 @@ pub fn Faults.lossy_links(self) -> List<(Point, Point)> {
   @losses.keys().filter_map(((sender, listener)) => (sender, try listener))
 }
 
-fn Faults.has_loss(self, sender: Point, listener: Point?, now: Int) -> Bool {
+pub fn Faults.has_loss(self, sender: Point, listener: Point?, now: Int) -> Bool {
   @losses.get((sender, listener)) is some(lost) and lost.has(now)
 }

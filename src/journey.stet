@@ -31,6 +31,12 @@ pub type Journey {
   claim @packet.walk?.stuck_at == @hops.last()?.stuck_at
   claim if @packet.walk is some(walk) { walk.came_from != @hops.last()?.to }
 
+  // A hop takes one tick, and the only other time that passes is in the recorded waits.
+  claim @tick >= @send.at
+  claim @tick == @send.at + @hops.size + @waits.sum(wait => wait.until - wait.from)
+  claim every i, hop in @hops { is_on_time(@send, @hops, @waits, i, hop.at) }
+  claim is_on_time(@send, @hops, @waits, @hops.size, @tick)
+
   // A packet leaves a walk only at a point strictly closer than where it got stuck.
   claim every i in 1..@hops.size {
     if @hops[i - 1].stuck_at is some(stuck_at) and @hops[i].stuck_at != stuck_at {
@@ -74,6 +80,21 @@ pub type Journey {
       and has_walked(@send.source, @hops, walk.stuck_at, walk.lap.checkpoint)
   }
 
+// The tick at which a radio gets the packet, after this many hops.
+spec fn arrival(send: Send, hops: [Hop], count: Int) -> Int {
+  if hops.get(count - 1) is some(hop) { hop.at + 1 } else { send.at }
+}
+
+// That radio deals with the packet as it gets it, or at the end of a wait that began there and
+// then.
+spec fn is_on_time(send: Send, hops: [Hop], waits: [Wait], count: Int, tick: Int) -> Bool {
+  tick == arrival(send, hops, count) or any wait in waits {
+    wait.radio == (hops.get(count - 1)?.to else send.source)
+      and wait.from == arrival(send, hops, count)
+      and wait.until == tick
+  }
+}
+
 spec fn has_walked(source: Point, hops: [Hop], stuck_at: Point, link: Link) -> Bool {
   any i, hop in hops {
     hop.stuck_at == stuck_at
@@ -105,7 +126,13 @@ pub spec fn Journey.has_come_back(self) -> Bool {
 // The tick at which the holder deals with the packet. Each hop takes one.
 pub fn Journey.now(self) -> Int { @tick }
 
+// Whether the holder has waited since it got the packet.
+pub spec fn Journey.has_waited(self) -> Bool { @tick != arrival(@send, @hops, @hops.size) }
+
 pub fn Journey.wait(edit self, until: Int) {
+  proved require until > @now(), not @has_waited()
+  claim @has_waited() and @now() == until
+
   @waits.push(Wait { radio: @holder(), from: @tick, until })
   @tick = until
 }
@@ -114,6 +141,8 @@ pub fn Journey.wait(edit self, until: Int) {
 pub fn Journey.record(edit self, handling: Handling) -> Outcome? {
   proved require handling.is_fair(@holder(), @packet)
   claim @number == old @number and @send == old @send and @hop_limit == old @hop_limit
+  claim @waits == old @waits and @now() == old @now() + if result is none { 1 } else { 0 }
+  claim if result is none { @hops.last()?.at == old @now() }
   claim if result is none { @packet.hops_left < old @packet.hops_left }
   claim if result is some(outcome) { (outcome is :delivered) == (handling.decision is :deliver) }
   claim if handling.decision is :forward(to, next) {

@@ -5,6 +5,8 @@
 //
 // A radio asks for beacons as it restarts. The answers stand in for the round that's under way, so
 // it keeps them until it has missed the next three.
+part proofs/network
+
 import ./coverage { Coverage }
 import ./forecast { Forecast }
 import ./forwarding { Packet }
@@ -28,6 +30,10 @@ pub type Network {
   claim every _, station in @stations { station.has_asked(@scenario) }
   claim every _, station in @stations { station.knows_nothing_older(@scenario, @clock) }
   claim every _, station in @stations { station.knows_all_who_answered(@scenario, @clock) }
+  claim @clock >= 0
+  claim every _, station in @stations { station.knows_latest_round(@scenario, @clock) }
+  claim if @forecast is some(made) { identical(made.scenario, @scenario) }
+  claim (@forecast is not none) == @scenario.holds_packets
 
 spec fn covers(coverage: Coverage, scenario: Scenario) -> Bool {
   coverage.range == scenario.range
@@ -71,6 +77,19 @@ spec fn Station.knows_all_who_answered(self, scenario: Scenario, now: Int) -> Bo
   }
 }
 
+// The radio has had no beacons from the future, and knows those that it has had at this very tick.
+spec fn Station.knows_latest_round(self, scenario: Scenario, now: Int) -> Bool {
+  opaque
+
+  latest = now / scenario.beacon_interval
+  @next_round <= latest + 1
+    and if @next_round > latest and now % scenario.beacon_interval == 0 {
+      every other: Point {
+        if scenario.carries_beacon(@radio.position, other, now) { @radio.knows(other) }
+      }
+    }
+}
+
 // Whether the radio at `here` has `other` in its table.
 pub spec fn Network.knows(self, here: Point, other: Point) -> Bool {
   @stations.get(here) is some(station) and station.radio.knows(other)
@@ -108,6 +127,12 @@ pub fn Network.hand_to(edit self, here: Point, packet: Packet, now: Int) -> Hand
     }
   }
 
+  // A radio only says that it knows no neighbor if its table is empty, and never as a beacon
+  // arrives.
+  claim if result is some(handling) and handling.decision is :drop(:no_neighbors) {
+    not @scenario.has_beacon(here, now) and every other: Point { not @knows(here, other) }
+  }
+
   // A radio that routes a packet knows nothing from before its crash, and everyone who answered as
   // it restarted. At the tick of the restart, that's just the radios whose beacons reach it then.
   claim if result is not none and forwarding.needs_table(here, packet) {
@@ -126,6 +151,10 @@ pub fn Network.hand_to(edit self, here: Point, packet: Packet, now: Int) -> Hand
     every other in handling.silent { @scenario.is_heard_since(here, other, start, now) }
   }
 
+  prove every _, known in @stations { known.knows_latest_round(@scenario, now) } by {
+    latest_round_stays_known(known, @scenario, @clock, now)
+  }
+
   @clock = proof_only(now)
   faults = @scenario.faults
   if not faults.is_up(here, now) { return none }
@@ -142,7 +171,9 @@ pub fn Network.hand_to(edit self, here: Point, packet: Packet, now: Int) -> Hand
   edit station = @stations.get_or_insert(here, blank)
   if station.started_at != started_at { station = blank }
 
+  prove station.knows_latest_round(@scenario, now)
   station.catch_up(@scenario, @coverage, now)
+  prove station.next_round > now / @scenario.beacon_interval
   station.radio.handle(packet, to => faults.is_up(to, now))
 }
 
@@ -150,6 +181,14 @@ pub fn Network.hand_to(edit self, here: Point, packet: Packet, now: Int) -> Hand
 // This is none if radios don't hold packets. It's also none if neither ever happens, because every
 // packet has to end.
 pub fn Network.end_of_wait(edit self, here: Point, now: Int) -> Int? {
+  proved require now >= 0, @scenario.faults.is_up(here, now)
+  claim identical(self, Network { ..old self, forecast: @forecast })
+  claim if result is some(until) {
+    @scenario.holds_packets and @scenario.waits_until(here, now, until)
+  }
+
+  claim if result is none and @scenario.holds_packets { @scenario.waits_forever(here, now) }
+
   edit forecast = @forecast else return none
   beacon = forecast.next_beacon(here, now, @coverage)
   crash = @scenario.faults.next_crash(here, now) else return beacon
@@ -171,6 +210,8 @@ fn Station.catch_up(edit self, scenario: Scenario, coverage: Coverage, now: Int)
   claim if not (old self).has_asked(scenario) or (old self).knows_all_who_answered(scenario, now) {
     @knows_all_who_answered(scenario, now)
   }
+
+  claim if (old self).knows_latest_round(scenario, now) { @knows_latest_round(scenario, now) }
 
   // It learns every neighbor whose latest beacon got through, and none whose last three didn't.
   claim every other: Point {

@@ -98,6 +98,10 @@ pub fn Radio.handle(edit self, packet: Packet, answers: fn(Point) -> Bool) -> Ha
 
   claim every other in result.silent { (old self).knows(other) and not answers(other) }
 
+  claim if result.decision is :drop(:no_neighbors) {
+    every other: Point { not @knows(other) }
+  }
+
   // No neighbor that would have answered is overlooked.
   claim every other: Point {
     if (old self).knows(other) and answers(other) { result.considers(other, @position, packet) }

@@ -39,6 +39,29 @@ pub spec fn Scenario.carries_beacon(self, here: Point, other: Point, sent_at: In
     and not @faults.is_beacon_lost(other, here, sent_at)
 }
 
+// Whether a regular beacon gets to `here` at this tick.
+pub spec fn Scenario.has_beacon(self, here: Point, tick: Int) -> Bool {
+  tick % @beacon_interval == 0 and any other: Point { @carries_beacon(here, other, tick) }
+}
+
+// Whether a radio that knows no neighbor stays that way through this tick, and stays up.
+pub spec fn Scenario.is_quiet(self, here: Point, tick: Int) -> Bool {
+  0 <= tick <= Int.max_value() and @faults.is_up(here, tick) and not @has_beacon(here, tick)
+}
+
+// Whether `until` is the first tick after `from` at which the radio hears a beacon or is down.
+pub spec fn Scenario.waits_until(self, here: Point, from: Int, until: Int) -> Bool {
+  from < until and not @is_quiet(here, until) and every tick: Int {
+    if from < tick < until { @is_quiet(here, tick) }
+  }
+}
+
+pub spec fn Scenario.waits_forever(self, here: Point, from: Int) -> Bool {
+  every tick: Int {
+    if from < tick { @is_quiet(here, tick) }
+  }
+}
+
 // Whether `here` has heard `other` as it started, or in a regular round since.
 pub spec fn Scenario.is_heard_since(self, here: Point, other: Point, start: Int, now: Int) -> Bool {
   any tick in start..=now {

@@ -43,6 +43,7 @@ pub fn Schedule.has(self, now: Int) -> Bool { count_up_to(@starts, now) > count_
 
 // The latest tick at which a span has ended.
 pub fn Schedule.last_end(self, now: Int) -> Tick? {
+  claim if result is some(end) { @ends.has(end) }
   claim if result is some(end) { end <= now and @has(end - 1) } by {
     counted_ticks_come_first(@ends, result else 0)
   }
@@ -57,7 +58,15 @@ pub fn Schedule.last_end(self, now: Int) -> Tick? {
 }
 
 // The first tick after `now` at which a span starts.
-pub fn Schedule.next_start(self, now: Int) -> Tick? { @starts.get(count_up_to(@starts, now)) }
+pub fn Schedule.next_start(self, now: Int) -> Tick? {
+  claim if result is some(start) { now < start and @has(start) }
+  claim every tick: Int {
+    if now <= tick and not @has(now) and @has(tick) { result is some(start) and start <= tick }
+  }
+
+  proof counted_ticks_come_first(@starts, now)
+  @starts.get(count_up_to(@starts, now))
+}
 
 // Whether no span starts or ends after `first`, up to and including `last`.
 pub fn Schedule.is_steady(self, first: Int, last: Int) -> Bool {

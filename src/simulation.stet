@@ -30,6 +30,7 @@ pub fn run(scenario: Scenario) -> List<Ending> {
   }
 
   claim every ending in result { is_possible(ending.journey, scenario) }
+  claim every ending in result { has_true_waits(ending.journey, scenario) }
   claim every ending in result { is_greedy(ending.journey, scenario) }
   claim every ending in result { is_true_outcome(ending.outcome, ending.journey, scenario) }
   claim every ending in result { respects_distance(ending) }
@@ -48,10 +49,11 @@ pub fn run(scenario: Scenario) -> List<Ending> {
   }
 
   loop {
-    decreases pending.items().sum(turn => turn.journey.packet.hops_left + 1)
+    decreases pending.items().sum(turn => steps_left(turn.journey))
     invariant pending.size + endings.size == scenario.sends.size
     invariant every turn in pending.items() { is_scripted(turn.journey, scenario) }
     invariant every turn in pending.items() { is_possible(turn.journey, scenario) }
+    invariant every turn in pending.items() { has_true_waits(turn.journey, scenario) }
     invariant every turn in pending.items() { is_greedy(turn.journey, scenario) }
 
     invariant every number in 0..scenario.sends.size {
@@ -79,6 +81,11 @@ pub fn run(scenario: Scenario) -> List<Ending> {
   }
 }
 
+// A packet waits at most once before each hop.
+spec fn steps_left(journey: Journey) -> Int {
+  2 * journey.packet.hops_left + if journey.has_waited() { 1 } else { 2 }
+}
+
 spec fn is_no_later(a: Journey, b: Journey) -> Bool {
   a.now() < b.now() or (a.now() == b.now() and a.number <= b.number)
 }
@@ -101,6 +108,19 @@ spec fn is_possible(journey: Journey, scenario: Scenario) -> Bool {
   hops_are_real and every silence in journey.silences {
     scenario.is_neighbor(silence.sender, silence.neighbor)
       and not scenario.faults.is_up(silence.neighbor, silence.at)
+  }
+}
+
+// A packet only waits if the script says so, at a working radio with no dependable neighbor, and
+// just until that radio hears a beacon or crashes.
+spec fn has_true_waits(journey: Journey, scenario: Scenario) -> Bool {
+  opaque
+
+  every wait in journey.waits {
+    scenario.holds_packets
+      and scenario.faults.is_up(wait.radio, wait.from)
+      and scenario.waits_until(wait.radio, wait.from, wait.until)
+      and every other: Point { not scenario.is_dependable(wait.radio, other) }
   }
 }
 
@@ -135,7 +155,8 @@ spec fn is_true_outcome(outcome: Outcome, journey: Journey, scenario: Scenario) 
   } else if journey.hops.size == scenario.hop_limit {
     outcome is :dropped(:out_of_hops)
   } else if outcome is :dropped(:no_neighbors) {
-    every other: Point { not scenario.is_dependable(journey.holder(), other) }
+    (not scenario.holds_packets or scenario.waits_forever(journey.holder(), journey.now()))
+      and every other: Point { not scenario.is_dependable(journey.holder(), other) }
   } else {
     outcome is :dropped(:no_way_closer | :circling)
       and not forwarding.is_free(journey.holder(), journey.packet)
@@ -173,14 +194,27 @@ fn is_due_before(a: Turn, b: Turn) -> Bool { (a.at, a.number) < (b.at, b.number)
 fn advance(edit journey: Journey, edit network: Network) -> Outcome? {
   proved require is_scripted(journey, network.scenario), is_possible(journey, network.scenario)
   proved require is_greedy(journey, network.scenario), network.clock <= journey.now()
+  proved require has_true_waits(journey, network.scenario)
   claim identical(network.scenario, old network.scenario) and network.clock == old journey.now()
   claim journey.number == old journey.number
-  claim journey.now() == old journey.now() + if result is none { 1 } else { 0 }
+  claim if result is none {
+    journey.now() > old journey.now()
+  } else {
+    journey.now() == old journey.now()
+  }
+
   claim is_scripted(journey, network.scenario) and is_possible(journey, network.scenario)
-  claim is_greedy(journey, network.scenario)
-  claim if result is none { journey.packet.hops_left < old journey.packet.hops_left }
+  claim is_greedy(journey, network.scenario) and has_true_waits(journey, network.scenario)
+  claim if result is none { steps_left(journey) < steps_left(old journey) }
   claim if result is some(outcome) { is_true_outcome(outcome, journey, network.scenario) }
   claim if result is some(outcome) { respects_distance(Ending { journey, outcome }) }
+
+  // No packet waits at a radio that knows a neighbor, and a wait leaves the packet as it was.
+  claim if journey.waits != old journey.waits {
+    journey.hops == old journey.hops
+      and journey.packet == old journey.packet
+      and every other: Point { not network.knows(journey.holder(), other) }
+  }
 
   handling =
     network.hand_to(journey.holder(), journey.packet, journey.now()) else return :holder_down
