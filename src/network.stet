@@ -5,8 +5,6 @@
 //
 // A radio asks for beacons as it restarts. The answers stand in for the round that's under way, so
 // it keeps them until it has missed the next three.
-part proofs/network
-
 import ./coverage { Coverage }
 import ./forecast { Forecast }
 import ./forwarding { Packet }
@@ -151,9 +149,8 @@ pub fn Network.hand_to(edit self, here: Point, packet: Packet, now: Int) -> Hand
     every other in handling.silent { @scenario.is_heard_since(here, other, start, now) }
   }
 
-  prove every _, known in @stations { known.knows_latest_round(@scenario, now) } by {
-    latest_round_stays_known(known, @scenario, @clock, now)
-  }
+  // A later tick with beacons is in a round that no radio has had yet.
+  prove every _, known in @stations { known.knows_latest_round(@scenario, now) }
 
   @clock = proof_only(now)
   faults = @scenario.faults

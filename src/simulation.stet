@@ -83,6 +83,10 @@ pub fn run(scenario: Scenario) -> List<Ending> {
 
 // A packet waits at most once before each hop.
 spec fn steps_left(journey: Journey) -> Int {
+  opaque
+
+  claim result >= 1
+
   2 * journey.packet.hops_left + if journey.has_waited() { 1 } else { 2 }
 }
 

@@ -81,8 +81,8 @@ awk 'BEGIN {
 expect_totals "9800 packets: 0 delivered, 9800 failed"
 test "$(grep -c 'no chain of working radios led from r160_160' out)" = 9800
 
-# After a power cut, 100,000 radios wake one by one, and each sends a reading to the next in its row.
-# The first beacons to get through are in the far future.
+# After a power cut, 100,000 radios wake one by one, and each sends a reading to the next in its
+# row. The first beacons to get through are in the far future.
 awk 'BEGIN {
   print "range 1\nhold packets"
   for (x = 0; x < 400; x++) for (y = 0; y < 250; y++) {
@@ -95,7 +95,7 @@ awk 'BEGIN {
 expect_totals "99750 packets: 99750 delivered, 0 failed"
 test "$(grep -c '^  waited: .* until tick 1000000000000000000$' out)" = 99750
 
-# A hears B in every other round, and forgets it at once. Meanwhile C's faults take turns to hide it.
+# A hears B in every other round, and soon forgets it. Meanwhile C's faults take turns to hide C.
 awk 'BEGIN {
   print "range 1\nhold packets\nradio A 0 0\nradio B 1 0\nradio C -1 0"
   for (t = 0; t < 1000000; t += 20) {
