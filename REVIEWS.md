@@ -53,3 +53,79 @@ Each is documented, and behaves as described.
   (0, 0), `send A near 1 0 at 0` fails, and then says "the nearest working radio was A".
 - **A CR alone doesn't end a comment, so the line after it is lost without warning.** With `# note`,
   a CR and `crash B from 0`, packets are still delivered to B.
+
+## 2027-01-08, second review, at 45c0751
+Two more bugs were found: a wrong answer when a radio wakes during a walk, and minutes of work after
+a mass crash in a plain field. The two bugs above are still open, and weren't run again.
+
+The first review compared the program with a model of the same rules. This one judged outcomes from
+the map alone, so that a mistake in the rules would show. What was tried:
+- 300,000 packets of all three kinds on spirals, concentric circles, streets and grids with holes,
+  after faults had settled. Places included the middles of links and the centers of circles. Every
+  packet ended where the map says it should.
+- 5 million packets on small maps where one radio wakes late, and every table is true at every tick.
+- The ticket's power cut among 2,000 radios, and the cases in examples.jsonl and ticket.jsonl.
+- Fields whose radios all hear each other, 2,500 radios that sleep half of the time (a million
+  crashes and 100,000 packets, 27 s), and grids spaced by powers of two.
+- Odd numbers and names, UTF-16, a slow pipe, closed input and output, and odd arguments. None of
+  these showed a fault.
+
+### Bug 3: a radio that wakes during a walk fails a packet that has a route, though all tables are true
+
+    range 5
+    radio A 1 3
+    radio B 5 0
+    radio C 3 8
+    radio D 0 7
+    radio E 2 10
+    crash E from 0 until 20
+    send C to B at 19
+    send C near B at 19
+
+- **Right:** both are delivered to B, by rules 6 and 13 of NOTES.md. The chain C D A B works the whole
+  time, and no beacon is lost. Nobody knows E while it's down, and it wakes at a tick of regular
+  beacons, so every radio knows its true neighbors at every tick. Both do arrive if E is always up or
+  always down. README.md blames such failures only on lost beacons and unnoticed crashes.
+- **Seen:** both go C D E C. The first fails with "C found that the whole boundary had been walked",
+  though it walked parts of two different boundaries (rule 8). The second is delivered to C, its
+  own sender. The `on the map` lines do say that a chain led to B.
+- Other maps end with "going in circles". Of 4.7 million plain packets sent just before a radio woke,
+  each with a route throughout, 578 failed. If the owner accepts this, rules 6 and 13 and README.md
+  promise too much.
+
+### Bug 4: a power cut in half of a field of 6,400 radios takes two and a half minutes
+All are in range of each other. The sink's half crashes, and each survivor sends it one packet.
+
+    awk 'BEGIN { print "range 200"
+      for (x = 0; x < 80; x++) for (y = 0; y < 80; y++) { printf "radio r%d_%d %d %d\n", x, y, x, y
+        if (x < 40) printf "crash r%d_%d from 1\n", x, y
+        else printf "send r%d_%d to r0_0 at 1\n", x, y } }' | tmp/main
+
+- **Right:** 3,200 failures in seconds. README.md names just two slow layouts, and this is neither.
+  The report is 186 MB, but the first review saw 150 MB printed in 14 s.
+- **Seen:** 3,200 failures after 150 s. It takes 3 s with 1,600 radios, and 30 s with 3,600.
+- A single packet can do it too, with no ring and only 3 MB of output. This took 243 s, with other
+  runs beside it, and 7 s with 25,000 radios:
+
+      awk 'BEGIN { print "range 1000\nradio S -1 0\nsend S to r0 at 1"
+        for (i = 0; i < 100000; i++)
+          printf "radio r%d %d %d\ncrash r%d from 1\n", i, i % 400, i / 400, i }' | tmp/main
+
+### Known gaps, for the owner to decide
+- **`hold packets` still loses 30% of the readings in a power cut like the ticket's.** Here 603 of
+  2,000 fail, against 974 without the setting, and none if they're all sent at tick 10. Each of the
+  603 had a route when it was dropped, and ended with "going in circles" or "the whole boundary had
+  been walked". Only a radio that knows nobody holds a packet, as the ticket asks. Of the 603, 16 had
+  waited first. Three random fields lost 25% to 34%.
+
+      awk 'BEGIN { print "range 2\nhold packets\nhops 10000"
+        for (i = 0; i < 2000; i++) { t = 2 + i * i % 1009 % 9
+          printf "radio r%d %d %d\ncrash r%d from 1 until %d\n", i, i % 50, i / 50, i, t
+          printf "send r%d to r0 at %d\n", i, t } }' | tmp/main
+
+- **10,000 radios in range of each other need 7.5 GB to send one packet each, of one hop.** With
+  4,900 it's 1.8 GB, and with 14,400 it's 10.8 GB. Larger ones weren't run, for fear of using up the
+  machine's memory. README.md says only that memory grows with the number of neighbors.
+
+      awk 'BEGIN { print "range 200"; for (i = 0; i < 10000; i++)
+        printf "radio r%d %d %d\nsend r%d to r0 at 1\n", i, i % 100, i / 100, i }' | tmp/main
