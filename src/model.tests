@@ -86,6 +86,11 @@ fn turn(here: Point, ends: [Point], after: Point, detour: Detour) -> Move {
   })
 }
 
+// The neighbor with which a radio would begin a walk.
+pub fn first_end(here: Point, known: [Point], target: Point) -> Point {
+  first_counterclockwise(here, kept_ends(here, known), target)
+}
+
 // By Pythagoras and Thales, this sum tells whether a point is outside a link's circle.
 fn kept_ends(here: Point, known: [Point]) -> List<Point> {
   known.filter(end => known.all(other => {

@@ -197,6 +197,23 @@ test "from the first beacons after the last fault, every route is found again" (
   }
 }
 
+// No radio can see that a boundary has changed behind a packet. So one may still go astray, but
+// only if the radio where it got stuck would send it the same way again.
+test "radios that wake never cost a packet its route, if any radio could have noticed" {
+  set_time_limit(120s)
+  for seed in 0..1000 {
+    world = worlds.draw_with_late_radios(seed)
+    for trip in simulated_trips(world).filter(trip => trip.holder() != trip.send.target) {
+      stuck_at = trip.hops.last()?.stuck_at else panic("only a walk can go astray")
+      known = in_range(world.radios, stuck_at, world.range * world.range)
+      expect trip.hops.first_where(hop => hop.stuck_at == stuck_at)?.to
+        == model.first_end(stuck_at, known, trip.send.target)
+      expect trip.outcome
+        == if trip.send.aim is :nearest { Outcome.delivered } else { :dropped(:no_way_closer) }
+    }
+  }
+}
+
 // All four are equally near the middle, where A wins the tie. A walk goes A D C B.
 const square = "range 4\nradio A 0 0\nradio B 4 0\nradio C 4 4\nradio D 0 4\n"
 

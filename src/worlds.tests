@@ -1,5 +1,6 @@
 // Drawn scenarios, and a plain simulation of them that takes every tick in turn and sends every
 // beacon. Like model.tests, which makes its decisions, it calls none of the program's code.
+import graph
 import random { Rng }
 import ./aims { Aim }
 import ./geometry { Point }
@@ -219,6 +220,24 @@ pub fn draw_with_waits(kind: Kind, seed: Int) -> World {
     from = rng.between(15, 25)
     until: Int? = if rng.chance(0.1) { none } else { from + rng.between(1, 20) }
     if rng.chance(0.8) { world.crashes.push(Fault { radio, from, until }) }
+  }
+
+  world
+}
+
+// Some radios wake together at a tick of beacons, so every table is true at every tick. Each packet
+// is for a radio that it can reach without them.
+pub fn draw_with_late_radios(seed: Int) -> World {
+  var rng = random.new(seed), radios = List<Point>()
+  for _ in 0..rng.between(8, 30) { radios.push_unique(spot(edit rng, 9)) }
+  var world = World { radios, range: 5, interval: 10, hop_limit: 1000 }
+  (late, awake) = (radios[..radios.size / 4], radios[radios.size / 4..])
+  world.crashes = late.map(radio => Fault { radio, from: 0, until: 10 })
+  for source in awake {
+    for target in graph.reachable([source], here => in_range(awake, here, 25)) {
+      aim: Aim = if rng.chance(0.5) { :exact } else { :nearest }
+      world.sends.push(Send { source, target, aim, at: rng.between(4, 9) })
+    }
   }
 
   world
