@@ -10,14 +10,16 @@
 ## Rules that must always hold
 1. A packet that isn't on a boundary walk goes to the neighbor nearest its destination, and only if
    that neighbor is closer than the radio that holds it.
-2. A packet leaves a boundary walk only at a point strictly closer than where it got stuck.
+2. A packet leaves a boundary walk only at a point strictly closer than where it really got stuck,
+   even if it has started again.
 3. Crossing and turning decisions are exact, even for radios in a straight line or on one circle.
 4. Every packet ends in delivery or a recorded failure within its hop limit.
 5. A radio decides from its own position, its neighbors' and the packet, and from nothing else.
-6. When every radio knows its true neighbors, a packet with enough hops gets to any radio that a
-   chain of links leads to, unless it's a `within` packet that's taken on the way.
+6. When tables are true and don't change while it's under way, a packet with enough hops gets to any
+   radio that a chain of links leads to, unless it's a `within` packet that's taken on the way.
 7. A packet is only passed between radios that are on the map, up and in range of each other.
-8. The reason that's given for a failure is true.
+8. A failure's reason says what its radio found. If tables were wrong or changed under way, there may
+   still have been a route.
 9. As a radio restarts, it knows just the working radios in range whose beacons reach it at that
    tick, and nothing from before its crash.
 10. No radio says that it knew of no neighbor if one is in range that never crashes and never loses
@@ -25,12 +27,14 @@
 11. Asking for beacons changes nothing that's printed for a script in which no radio restarts.
 12. No `within` packet is delivered outside its distance, or passed on or dropped by a working radio
     inside it.
-13. With true tables and enough hops, a `near` packet whose sender has a neighbor ends at the nearest
-    radio that a chain of links leads to, so connected senders all reach the same one. Likewise, a
-    `within` packet arrives whenever a chain leads inside its distance.
+13. With enough hops, and true tables that don't change while it's under way, a `near` packet whose
+    sender has a neighbor ends at the nearest radio that a chain of links leads to, so connected
+    senders all reach the same one. Likewise, a `within` packet arrives whenever a chain leads inside
+    its distance.
 14. No packet waits at a radio that knows a neighbor.
+15. A packet starts again at most once in a walk.
 
-Rules 1 to 11 cover `within` and `near` packets too. Their destination is their place.
+Rules 1 to 11 and 15 cover `within` and `near` packets too. Their destination is their place.
 
 ## Other rules
 - With stale tables, a packet may fail although there's a route. A radio sets a link aside for a
@@ -46,19 +50,25 @@ Rules 1 to 11 cover `within` and `near` packets too. Their destination is their 
   the destination, unless that link leads closer. The link has to lead from the line's left to its
   right, and cross it beyond the last place where the walk moved. Of several, the farthest counts.
   It only happens at a radio that doesn't know the one where the packet got stuck, after lost beacons
-  or a crash.
+  or a crash. Once a walk has started again, its stand-in takes that radio's place in all of this.
 - A walk has covered its whole boundary when it's about to take that boundary's first link again. It's
   going in circles when it's about to repeat the latest of that boundary's 2nd, 4th, 8th … links.
+- A packet only starts again where it would otherwise be dropped, taken or sent on a second round for
+  what its holder found. That may be on either round. With no hops left, it fails for the hop limit.
+- If the link that it would start again on doesn't answer, the walk still has its second start, and
+  the radio decides again without that link.
 - A walk's best radio is the nearest that has held the packet on that walk, counting where it got
   stuck and the present holder. Ties go to the smaller x and then the smaller y, as they do for the
   map's nearest working radio.
-- A radio that finds the whole boundary walked takes a `near` packet if it's the best. Otherwise it
-  starts a second round of the same detour, on that boundary's first link, counting links afresh. If
-  that link doesn't answer, no round has begun, and the radio decides again without it.
+- A radio that finds the whole boundary walked, and doesn't start again, takes a `near` packet if it's
+  the best. Otherwise it starts a second round of the same detour, on that boundary's first link,
+  counting links afresh. If that link doesn't answer, no round has begun, and the radio decides again
+  without it.
 - On a second round, the best radio takes the packet as soon as it holds it, even if it knows no
-  neighbor. Walking a whole boundary again fails, and so does going in circles on either round.
+  neighbor or could start again. Unless the packet starts again, walking a whole boundary again fails,
+  and so does going in circles on either round.
 - A change of boundary keeps a walk's best radio and its round. A strictly closer radio ends the walk
-  on either round, and the next walk starts afresh.
+  on either round, and the next walk starts afresh, with a second start of its own.
 - A sender that knows no neighbor drops or holds a `near` packet, unless it stands exactly at the
   place.
 - Within a tick, crashes and restarts come first, then beacons, whether regular or asked for, then

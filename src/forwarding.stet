@@ -15,11 +15,15 @@ pub data Packet { target: Point, aim: Aim = :exact, hops_left: Size, walk: Walk?
 pub data Walk {
   stuck_at: Point,
   came_from: Point,
-  entered_at: Crossing,  // Where the line from stuck_at to the target enters the current gap.
+  entered_at: Crossing,  // Where the line from line_start() to the target enters the current gap.
   lap: Lap,
   best: Point,  // The nearest radio that has passed the packet on in this walk.
   is_second_round: Bool = false,
+  stand_in: Point? = none,  // There's one from when the walk starts again.
 }
+
+// The radio that changes of boundary are measured from. Only stuck_at says when the walk ends.
+pub fn Walk.line_start(self) -> Point { @stand_in else @stuck_at }
 
 pub type Failure =
   | out_of_hops
@@ -61,13 +65,15 @@ pub fn decide(here: Point, neighbors: [Point], packet: Packet) -> Decision {
       and walk.lap == Lap.new(Link { from: here, to }, next.hops_left)
   }
 
-  // It stays on its boundary until a kept link is an exit.
+  // It stays on its boundary until its holder is closer than a stand-in, or a kept link is an exit.
   claim if not is_free(here, packet)
       and packet.walk is some(walk)
       and result is not :deliver | :drop(:out_of_hops | :no_neighbors) {
     kept = links.kept(here, neighbors)
-    if every end in kept { exit_at(here, end, packet.target, walk) is none } {
-      follows_boundary(here, kept, packet.aim, walk, result)
+    if is_closer(here, walk.line_start(), packet.target) {
+      becomes_stand_in(here, kept, packet.target, walk, result)
+    } else if every end in kept { exit_at(here, end, packet.target, walk) is none } {
+      follows_boundary(here, kept, packet, walk, result)
     } else {
       takes_farthest_exit(here, kept, packet.target, walk, result)
     }
@@ -102,11 +108,14 @@ fn takes(here: Point, neighbors: [Point], packet: Packet) -> Bool {
   walk = walk_led_by(here, packet) else return false
   if walk.is_second_round { return true }
   if here != walk.lap.first_link.from or neighbors.is_empty() { return false }
+  if is_closer(here, walk.line_start(), packet.target) { return false }
 
   kept = links.kept(here, neighbors)
   to = next_link(here, kept, after: walk.came_from)
   proof first_turn_is_unique(here, neighbors, walk.came_from, to, walk.lap.first_link.to)
-  to == walk.lap.first_link.to and next_gap(here, kept, packet.target, walk) is none
+  to == walk.lap.first_link.to
+    and next_gap(here, kept, packet.target, walk) is none
+    and not has_new_beginning(here, kept, packet.target, walk)
 }
 
 // The walk of a packet for the nearest radio, if it goes on here and this radio is its best.
@@ -140,6 +149,7 @@ pub spec fn is_fair_hop(here: Point, packet: Packet, to: Point, next: Packet) ->
     and to != here
     and records_link(packet, Link { from: here, to }, next)
     and keeps_best(here, packet, next)
+    and remembers_second_start(here, packet, next)
     and if not is_free(here, packet) {
       next.walk?.stuck_at == packet.walk?.stuck_at
     } else if next.walk is some(walk) {
@@ -178,8 +188,31 @@ fn start_lap(link: Link, packet: Packet, walk: Walk) -> Decision {
   :forward(link.to, Packet { ..packet, walk: Walk { ..walk, came_from: link.from, lap } })
 }
 
+// Makes this radio the stand-in, which picks its link as if the packet had got stuck here.
+fn start_from(here: Point, kept: [Point], packet: Packet, walk: Walk) -> Decision {
+  proved require not kept.is_empty()
+
+  first_link = Link { from: here, to: next_link(here, kept, after: packet.target) }
+  start_lap(first_link, packet, Walk { ..walk, stand_in: here, entered_at: geometry.start_of_line })
+}
+
+// Whether a walk that's back at its first link is still on the boundary where it got stuck, but
+// would now begin on another link.
+fn has_new_beginning(here: Point, kept: [Point], target: Point, walk: Walk) -> Bool {
+  proved require not kept.is_empty()
+
+  walk.stand_in is none
+    and walk.entered_at == geometry.start_of_line
+    and next_link(here, kept, after: target) != walk.lap.first_link.to
+}
+
 fn continue_walk(here: Point, kept: [Point], packet: Packet, walk: Walk) -> Decision {
   proved require not kept.is_empty()
+
+  // This can only be closer than a stand-in, or the walk would have ended.
+  if is_closer(here, walk.line_start(), packet.target) {
+    return start_from(here, kept, packet, walk)
+  }
 
   if next_gap(here, kept, packet.target, walk) is some(entrance) {
     first_link = Link { from: here, to: next_link(here, kept, after: entrance.toward) }
@@ -189,13 +222,23 @@ fn continue_walk(here: Point, kept: [Point], packet: Packet, walk: Walk) -> Deci
   to = next_link(here, kept, after: walk.came_from)
   link = Link { from: here, to }
   if link == walk.lap.first_link {
+    if has_new_beginning(here, kept, packet.target, walk) {
+      return start_from(here, kept, packet, walk)
+    }
+
     if packet.aim is not :nearest or walk.is_second_round { return :drop(:no_way_closer) }
 
     // The best radio would have taken the packet, so it's somewhere back along the walk.
     return start_lap(link, packet, Walk { ..walk, is_second_round: true })
   }
 
-  if link == walk.lap.checkpoint { return :drop(:circling) }
+  if link == walk.lap.checkpoint {
+    return if walk.stand_in is none {
+      start_from(here, kept, packet, walk)
+    } else {
+      :drop(:circling)
+    }
+  }
 
   lap = walk.lap.extended(link, packet.hops_left)
   :forward(to, Packet { ..packet, walk: Walk { ..walk, came_from: here, lap } })
@@ -203,7 +246,8 @@ fn continue_walk(here: Point, kept: [Point], packet: Packet, walk: Walk) -> Deci
 
 // If the line to the target leaves the current gap through one of this radio's links, the walk
 // moves to the gap on the other side. A link to a closer radio doesn't count, since following it
-// ends the walk. That leaves only links that were kept because this radio doesn't know stuck_at.
+// ends the walk or finds a new stand-in. That leaves only links that were kept because this radio
+// doesn't know the one at the line's start.
 fn next_gap(here: Point, kept: [Point], target: Point, walk: Walk) -> Entrance? {
   claim is_farthest_exit(result, here, kept, target, walk)
 
@@ -211,8 +255,8 @@ fn next_gap(here: Point, kept: [Point], target: Point, walk: Walk) -> Entrance? 
   for index, end in kept {
     invariant is_farthest_exit(farthest, here, kept[..index], target, walk)
 
-    if is_closer(end, walk.stuck_at, target) { continue }
-    at = geometry.crossing(walk.stuck_at, target, here, end) else continue
+    if is_closer(end, walk.line_start(), target) { continue }
+    at = geometry.crossing(walk.line_start(), target, here, end) else continue
     spec best = farthest?.at else walk.entered_at
     proof farther_exit_leads(at, best, here, kept[..index], target, walk)
     if at.is_beyond(farthest?.at else walk.entered_at) { farthest = Entrance { toward: end, at } }

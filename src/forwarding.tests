@@ -125,9 +125,10 @@ test "of several links across the line, the farthest counts, wherever it is in t
 }
 
 test "a walk that can't get back to its first link stops long before the hop limit" {
-  heard = [at(-1, 0), at(-2, 0)]
-  expect carry(at(0, 0), at(10, 0), here => in_range(heard, here, 1))
-    == Trip { path: [at(0, 0), at(-1, 0), at(-2, 0), at(-1, 0)], failure: :circling }
+  // It starts again the first time that it's back at `near`.
+  (near, far) = (at(-1, 0), at(-2, 0))
+  expect carry(at(0, 0), at(10, 0), here => in_range([near, far], here, 1))
+    == Trip { path: [at(0, 0), near, far, near, far, near], failure: :no_way_closer }
 }
 
 test "however many neighbors are missing from the tables, a walk ends by itself" (seed: u32) {

@@ -6,7 +6,7 @@ import ./radio { Handling }
 import ./scenario { Send }
 
 // The packet is passed on at tick `at`. stuck_at is set if the hop is part of a boundary walk.
-pub data Hop { to: Point, at: Int, stuck_at: Point?, changes_gap: Bool }
+pub data Hop { to: Point, at: Int, stuck_at: Point?, changes_gap: Bool, starts_again: Bool }
 
 // A neighbor that didn't answer when a radio tried to pass it the packet.
 pub data Silence { sender: Point, neighbor: Point, at: Int }
@@ -41,6 +41,26 @@ pub type Journey {
   claim every i in 1..@hops.size {
     if @hops[i - 1].stuck_at is some(stuck_at) and @hops[i].stuck_at != stuck_at {
       is_closer(@hops[i - 1].to, stuck_at, @send.target)
+    }
+  }
+
+  // A packet starts again at most once in a walk. Each walk has its own stuck_at, since it starts
+  // closer than those before it.
+  claim every i, hop in @hops {
+    every j in 0..i {
+      if hop.starts_again and @hops[j].starts_again { hop.stuck_at != @hops[j].stuck_at }
+    }
+  }
+
+  claim every hop in @hops {
+    if hop.starts_again {
+      hop.stuck_at is some(stuck_at)
+        and if @packet.walk is some(walk) {
+          is_closer(walk.stuck_at, stuck_at, @send.target)
+            or (walk.stuck_at == stuck_at and walk.stand_in is not none)
+        } else {
+          is_closer(@hops.last()?.to else @send.source, stuck_at, @send.target)
+        }
     }
   }
 
@@ -172,7 +192,14 @@ pub fn Journey.record(edit self, handling: Handling) -> Outcome? {
     :drop(failure) => :dropped(failure)
     :forward(to, next) => {
       stuck_at = next.walk?.stuck_at
-      @hops.push(Hop { to, at: @tick, stuck_at, changes_gap: changes_gap(@packet, next) })
+      @hops.push(Hop {
+        to,
+        at: @tick,
+        stuck_at,
+        changes_gap: changes_gap(@packet, next),
+        starts_again: starts_again(@packet, next),
+      })
+
       @packet = next
       @tick += 1
       none
@@ -180,9 +207,14 @@ pub fn Journey.record(edit self, handling: Handling) -> Outcome? {
   }
 }
 
+fn starts_again(before: Packet, after: Packet) -> Bool {
+  before.walk?.stand_in is none and after.walk?.stand_in is not none
+}
+
 fn changes_gap(before: Packet, after: Packet) -> Bool {
   before.walk is some(was)
     and after.walk is some(walk)
     and walk.stuck_at == was.stuck_at
-    and walk.entered_at != was.entered_at
+    and (walk.entered_at != was.entered_at or walk.stand_in != was.stand_in)
+    and not starts_again(before, after)
 }

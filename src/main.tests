@@ -130,10 +130,10 @@ test "a walk that circles" with scenarios {
     "{horseshoe}\nlose A from 0\nlose D from 0\nsend A to E at 0",
     """
       packet 1: A to E, sent at tick 0
-        path: A B C B
-        detour: stuck at A, walked A B C B, never closer (squared distance 64)
-        failed at tick 3 after 3 hops: B found that the walk was going in circles
-        on the map: a chain of working radios led from B to E
+        path: A B C B C B C
+        detour: stuck at A, walked A B C B C B C, started again at B, changed boundary at C, never closer (squared distance 64)
+        failed at tick 6 after 6 hops: C found that the whole boundary had been walked
+        on the map: a chain of working radios led from C to E
 
       1 packet: 0 delivered, 1 failed
       """,

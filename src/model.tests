@@ -8,7 +8,9 @@ import ./maps { squared_gap }
 
 pub data Detour {
   stuck_at: Point,
-  entered_at: F64 = 0.0,             // The fraction of the way from stuck_at to the target.
+  stand_ins: List<Point> = [],       // The first is where the packet started again.
+  changes: Int = 0,                  // How often it has changed boundary.
+  entered_at: F64 = 0.0,             // The fraction of the way along the line to the target.
   links: List<(Point, Point)> = [],  // Those walked on the current boundary.
   holders: List<Point> = [],         // Those that have passed the packet on, on any boundary.
   round: Int = 1,
@@ -58,23 +60,40 @@ pub fn next_move(here: Point, known: [Point], target: Point, detour: Detour?) ->
 }
 
 fn walk_on(here: Point, ends: [Point], target: Point, detour: Detour) -> Move {
-  stuck_at = detour.stuck_at
+  start = detour.stand_ins.last() else detour.stuck_at
+  changed = Detour { ..detour, changes: detour.changes + 1 }
+  if squared_gap(here, target) < squared_gap(start, target) {
+    return stand_in(here, ends, target, changed)
+  }
+
   exits = ends
-    .filter(end => squared_gap(end, target) >= squared_gap(stuck_at, target))
-    .filter_map(end => fraction_cut(stuck_at, target, here, end).map(fraction => (end, fraction)))
+    .filter(end => squared_gap(end, target) >= squared_gap(start, target))
+    .filter_map(end => fraction_cut(start, target, here, end).map(fraction => (end, fraction)))
   if exits.max_by(exit => exit.1) is some((end, fraction)) and fraction > detour.entered_at {
-    return turn(here, ends, end, Detour { ..detour, entered_at: fraction, links: [] })
+    return turn(here, ends, end, Detour { ..changed, entered_at: fraction, links: [] })
   }
 
   came_from = detour.links[detour.links.size - 1].0
   link = (here, first_counterclockwise(here, ends, came_from))
-  if link == detour.links[0] { return :give_up(:no_way_closer) }
+  may_start_again = detour.stand_ins.is_empty()
+  if link == detour.links[0] {
+    begins_elsewhere = detour.changes == 0 and first_counterclockwise(here, ends, target) != link.1
+    if may_start_again and begins_elsewhere { return stand_in(here, ends, target, detour) }
+    return :give_up(:no_way_closer)
+  }
 
   var watched = 1
   while 2 * watched <= detour.links.size { watched *= 2 }
-  if link == detour.links[watched - 1] { return :give_up(:circling) }
+  if link == detour.links[watched - 1] {
+    return if may_start_again { stand_in(here, ends, target, detour) } else { :give_up(:circling) }
+  }
 
   turn(here, ends, came_from, detour)
+}
+
+fn stand_in(here: Point, ends: [Point], target: Point, detour: Detour) -> Move {
+  stand_ins = detour.stand_ins + [here]
+  turn(here, ends, target, Detour { ..detour, stand_ins, entered_at: 0.0, links: [] })
 }
 
 fn turn(here: Point, ends: [Point], after: Point, detour: Detour) -> Move {

@@ -29,6 +29,7 @@ pub spec fn Handling.is_fair(self, here: Point, packet: Packet) -> Bool {
         and not forwarding.is_free(here, packet)
         and packet.walk is some(walk)
         and (walk.lap.first_link.from == here or walk.lap.checkpoint.from == here)
+        and (@decision is :drop(:no_way_closer) or walk.stand_in is not none)
     }
   }
 }

@@ -25,6 +25,7 @@ fn expected_detours(trip: Trip) -> List<Text> {
     while end < trip.hops.size and gaps[end] >= gaps[start] { end += 1 }
     var line = "detour: stuck at {name(stops[start])}, walked {names(stops[start..end + 1])}"
     for index in start..end {
+      if trip.hops[index].starts_again { line += ", started again at {name(stops[index])}" }
       if trip.hops[index].changes_gap { line += ", changed boundary at {name(stops[index])}" }
     }
 

@@ -165,6 +165,7 @@ spec fn is_true_outcome(outcome: Outcome, journey: Journey, scenario: Scenario) 
     outcome is :dropped(:no_way_closer | :circling)
       and not forwarding.is_free(journey.holder(), journey.packet)
       and journey.has_come_back()
+      and (outcome is :dropped(:no_way_closer) or journey.packet.walk?.stand_in is not none)
   }
 }
 

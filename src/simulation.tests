@@ -72,6 +72,11 @@ test "matches the model with packets of every kind" (seed: u32) {
   }
 }
 
+test "matches the model as radios wake" (seed: u32) {
+  world = worlds.draw_with_late_radios(seed)
+  expect simulated_trips(world) == world.play()
+}
+
 // Generated seeds may miss the rare cases, so these are fixed.
 test "matches the model on maps that have every outcome, and repeated changes of boundary" {
   var seen = List<Trip>()
@@ -88,6 +93,10 @@ test "matches the model on maps that have every outcome, and repeated changes of
   for outcome in outcomes { expect seen.any(trip => trip.outcome == outcome) }
   expect seen.any(trip => trip.hops.count(hop => hop.changes_gap) >= 2)
   expect seen.any(trip => trip.silences.size >= 2)
+  expect seen.any(trip => trip.hops.count(hop => hop.starts_again) >= 2)
+  expect seen.any(trip => {
+    trip.hops.any(hop => hop.starts_again and trip.silences.any(silence => silence.at == hop.at))
+  })
 }
 
 test "matches the model on maps where packets for the nearest radio have every outcome" {
@@ -225,9 +234,10 @@ fn trip_around_square(lines: Str) -> (Text, Outcome) {
 }
 
 test "no second round begins if its first link doesn't answer" {
-  // On a second round, A would take the packet.
+  // On a second round, A would take the packet at its second visit. As it is, the walk circles,
+  // starts again at D, and has its second round from there.
   expect trip_around_square("send C near 2 2 at 0\ncrash B from 4")
-    == ("CBADCDAD", :dropped(:circling))
+    == ("CBADCDADCDADCDA", :delivered)
 }
 
 test "on a second round the best radio needs neither a hop nor a neighbor" {

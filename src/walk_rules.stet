@@ -23,6 +23,15 @@ pub spec fn keeps_best(here: Point, before: Packet, after: Packet) -> Bool {
   }
 }
 
+// A walk begins with no stand-in, and once it has had one, it always does.
+pub spec fn remembers_second_start(here: Point, before: Packet, after: Packet) -> Bool {
+  if is_free(here, before) {
+    after.walk?.stand_in is none
+  } else {
+    before.walk?.stand_in is none or after.walk?.stand_in is not none
+  }
+}
+
 // Whether a packet for the nearest radio is still on a walk here, and this is the walk's best.
 pub spec fn is_best(here: Point, packet: Packet) -> Bool {
   packet.aim is :nearest
@@ -37,14 +46,23 @@ pub spec fn has_arrived(here: Point, packet: Packet) -> Bool {
     or (is_best(here, packet) and packet.walk?.is_second_round == true)
 }
 
-// Whether the best radio finds that the whole boundary has been walked.
+// Whether the best radio finds that the whole boundary has been walked, and doesn't start again.
 pub spec fn ends_first_round(here: Point, neighbors: [Point], packet: Packet) -> Bool {
   walk = packet.walk else return false
   kept = links.kept(here, neighbors)
   is_best(here, packet)
     and walk.lap.first_link.from == here
     and is_first_turn(here, kept, walk.came_from, walk.lap.first_link.to)
+    and not would_begin_elsewhere(here, kept, packet.target, walk)
+    and not is_closer(here, walk.line_start(), packet.target)
     and every end in kept { exit_at(here, end, packet.target, walk) is none }
+}
+
+// Whether a walk has neither started again nor changed boundary, and wouldn't now begin as it did.
+pub spec fn would_begin_elsewhere(here: Point, kept: [Point], target: Point, walk: Walk) -> Bool {
+  walk.stand_in is none
+    and walk.entered_at == geometry.start_of_line
+    and not is_first_turn(here, kept, target, walk.lap.first_link.to)
 }
 
 // Whether `to` is the first kept link counterclockwise from the direction of `after`.
@@ -56,8 +74,8 @@ pub spec fn is_first_turn(here: Point, kept: [Point], after: Point, to: Point) -
 // A link is an exit from a walk's gap if it leads no closer, and crosses the line to the target
 // beyond where that entered the gap.
 pub spec fn exit_at(here: Point, end: Point, target: Point, walk: Walk) -> Crossing? {
-  place = try geometry.crossing(walk.stuck_at, target, here, end)
-  if place.is_beyond(walk.entered_at) and not is_closer(end, walk.stuck_at, target) {
+  place = try geometry.crossing(walk.line_start(), target, here, end)
+  if place.is_beyond(walk.entered_at) and not is_closer(end, walk.line_start(), target) {
     place
   } else {
     none
@@ -65,35 +83,65 @@ pub spec fn exit_at(here: Point, end: Point, target: Point, walk: Walk) -> Cross
 }
 
 // The walk takes the first turn after the link that it came by, unless its lap remembers that link.
-// A packet for the nearest radio takes the lap's first link once more, to start its second round.
+// Then it starts again if it may. Otherwise a packet for the nearest radio takes the lap's first
+// link once more, to start its second round.
 pub spec fn follows_boundary(
   here: Point,
   kept: [Point],
-  aim: Aim,
+  packet: Packet,
   walk: Walk,
   decision: Decision,
 ) -> Bool {
   any to in kept {
     link = Link { from: here, to }
+    starts_again = if link == walk.lap.first_link {
+      would_begin_elsewhere(here, kept, packet.target, walk)
+    } else {
+      link == walk.lap.checkpoint and walk.stand_in is none
+    }
+
     is_first_turn(here, kept, walk.came_from, to)
-      and if link == walk.lap.first_link and aim is :nearest and not walk.is_second_round {
-        decision is :forward(chosen, next)
-          and chosen == to
-          and next.walk?.entered_at == walk.entered_at
-          and next.walk?.is_second_round == true
-          and next.walk?.lap == Lap.new(link, next.hops_left)
-      } else if link == walk.lap.first_link {
-        decision is :drop(:no_way_closer)
-      } else if link == walk.lap.checkpoint {
-        decision is :drop(:circling)
-      } else {
-        decision is :forward(chosen, next)
-          and chosen == to
-          and next.walk?.entered_at == walk.entered_at
-          and next.walk?.is_second_round == walk.is_second_round
-          and next.walk?.lap == walk.lap.extended(link, next.hops_left)
-      }
+      and if starts_again {
+        becomes_stand_in(here, kept, packet.target, walk, decision)
+      } else if link == walk.lap.first_link
+          and packet.aim is :nearest
+          and not walk.is_second_round {
+            decision is :forward(chosen, next)
+              and chosen == to
+              and next.walk?.stand_in == walk.stand_in
+              and next.walk?.entered_at == walk.entered_at
+              and next.walk?.is_second_round == true
+              and next.walk?.lap == Lap.new(link, next.hops_left)
+          } else if link == walk.lap.first_link {
+            decision is :drop(:no_way_closer)
+          } else if link == walk.lap.checkpoint {
+            decision is :drop(:circling)
+          } else {
+            decision is :forward(chosen, next)
+              and chosen == to
+              and next.walk?.stand_in == walk.stand_in
+              and next.walk?.entered_at == walk.entered_at
+              and next.walk?.is_second_round == walk.is_second_round
+              and next.walk?.lap == walk.lap.extended(link, next.hops_left)
+          }
   }
+}
+
+// The walk starts a new line and a new lap from here, on the first turn from the target.
+pub spec fn becomes_stand_in(
+  here: Point,
+  kept: [Point],
+  target: Point,
+  walk: Walk,
+  decision: Decision,
+) -> Bool {
+  :forward(to, next) = decision else return false
+  moved = next.walk else return false
+  is_first_turn(here, kept, target, to)
+    and moved.stand_in == here
+    and moved.entered_at == geometry.start_of_line
+    and moved.lap == Lap.new(Link { from: here, to }, next.hops_left)
+    and moved.is_second_round == walk.is_second_round
 }
 
 // The walk starts a new lap, on the first turn after the exit that's nearest the target.
@@ -108,6 +156,7 @@ pub spec fn takes_farthest_exit(
   moved = next.walk else return false
   moved.lap == Lap.new(Link { from: here, to }, next.hops_left)
     and moved.is_second_round == walk.is_second_round
+    and moved.stand_in == walk.stand_in
     and has_no_exit_beyond(moved.entered_at, here, kept, target, walk)
     and any end in kept {
       exit_at(here, end, target, walk) == moved.entered_at and is_first_turn(here, kept, end, to)

@@ -142,11 +142,9 @@ fn World.step(
       :keep => return :delivered
       :give_up(failure) => return :dropped(failure)
       :pass(to, next) if @is_up(to, now) => {
-        changes_gap = next is some(walk)
-          and walk.links.size == 1
-          and walk.entered_at > 0.0
-          and walk.round == detour?.round
-        trip.hops.push(Hop { to, at: now, stuck_at: next?.stuck_at, changes_gap })
+        changes_gap = (next?.changes else 0) > (detour?.changes else 0)
+        starts_again = next?.stand_ins == [here] and detour?.stand_ins == []
+        trip.hops.push(Hop { to, at: now, stuck_at: next?.stuck_at, changes_gap, starts_again })
         detour = next
         return none
       }

@@ -55,17 +55,17 @@ proof fn farther_exit_leads(
   }
 }
 
-// A radio that knows the one where a packet got stuck never moves its walk to another boundary.
+// A radio that knows the one where a packet got stuck, or its stand-in, never finds an exit.
 pub proof fn exits_need_a_missing_neighbor(
   here: Point,
   neighbors: [Point],
   target: Point,
   walk: Walk,
 ) {
-  require neighbors.has(walk.stuck_at), not is_closer(here, walk.stuck_at, target)
+  require neighbors.has(walk.line_start()), not is_closer(here, walk.line_start(), target)
   claim every end in links.kept(here, neighbors) { exit_at(here, end, target, walk) is none } by {
     if exit_at(here, end, target, walk) is not none {
-      links.fence_is_blocked(walk.stuck_at, target, here, end)
+      links.fence_is_blocked(walk.line_start(), target, here, end)
     }
   }
 }
