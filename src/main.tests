@@ -1159,13 +1159,13 @@ test "a packet for the nearest radio keeps its best radio and its round as it st
 test "a packet doesn't start again if its walk would begin on the same link" with scenarios {
   expect_report(
     """
-      range 5
-      radio A 0 0
-      radio B 4 0
-      radio C 8 0
-      radio Z -20 0
-      crash C from 0 until 10
-      send A to Z at 9
+      range 5 # C wakes, but A would still begin with B.\r
+      radio A 0 0\r
+      radio B 4 0 # two CRs\r\r
+      radio C 8 0\r
+      radio Z -20 0\r
+      crash C from 0 until 10\r
+      send A to Z at 9 # no LF\r
       """,
     """
       packet 1: A to Z, sent at tick 9
@@ -1177,4 +1177,14 @@ test "a packet doesn't start again if its walk would begin on the same link" wit
       1 packet: 0 delivered, 1 failed
       """,
   )
+}
+
+test "a comment can't swallow a line that follows a lone CR" with scenarios {
+  scenarios.run(main, autostart: false, () => {
+    input = "range 5\nradio A 0 0\nradio B 4 0\n# note\rcrash B from 0\nsend A to B at 0\n"
+    expect run_command("", input: input) == CommandResult {
+      exit_code: 1,
+      stderr: "route: line 4: only white space can follow a CR in a comment, since a line ends with LF or CR LF\n",
+    }
+  })
 }
