@@ -121,3 +121,34 @@ test "radios can be named after the words of a send" {
   expect parsed.sends.map(send => (send.source.x, send.target.x, send.aim))
     == [(0, 1, :exact), (1, 0, :nearest), (0, 1, :nearest), (1, 1, :within(2))]
 }
+
+// An editor may show a new line after any CR. Whatever it shows outside a comment has to be read,
+// or the script refused, and nothing else is refused.
+test "no mix of comments, CRs and white space hides a line" {
+  pieces: List<Text> = ["", "#", "# note", "\r", " ", "\t", "\n"]
+  gap = List.filled_by(4, _ => each(pieces)).join("")
+  script = "radio A 0 0\nrange 5{gap}\n{gap}hops 9\n"
+  shown = script.replace("\r", "\n").lines().map(line => line.cut('#').0.trim())
+  hides_text = script.lines().any(line => {
+    line.find('#') is some(start)
+      and line[start..].split('\r').list()[1..].any(rest => { not rest.is_blank() })
+  })
+
+  parsed = parse(script) catch mistake {
+    expect hides_text and mistake.message.contains("CR")
+    return
+  }
+
+  expect (parsed.hop_limit == 9) == shown.has("hops 9")
+  expect not hides_text
+}
+
+test "a CR in a comment is blamed before the mistakes that the hidden text would cause" {
+  expect parse("send A to A at 0\nrange 5 #\rradio A 0 0") fails Mistake { line: 2, .. }
+  expect complaint("radio B 1 #\r1").contains("CR")
+}
+
+test "a CR outside a comment is white space" {
+  expect parse("range\r5\r# note").range == 5
+  expect complaint("hops 5\rcrash A from 0") == "expected hops LIMIT"
+}
