@@ -97,7 +97,8 @@ Rules 1 to 11 and 15 cover `within` and `near` packets too. Their destination is
 - A radio that would take a packet without trying any neighbor does so even with no hops left. One
   that would first have to try a neighbor, even a crashed one, says that the hop limit ran out.
 - An `on the map` line is about the packet's last tick and last holder. A holder that's down gets none.
-- A script's lines end with LF or CR LF. A CR alone ends neither a line nor a comment.
+- A script's lines end with LF or CR LF. A CR alone ends neither a line nor a comment, and outside a
+  comment it's white space. So are spaces, tabs and form feeds, and nothing else.
 - Numbers are printed as plain digits, with no commas.
 - A radio's name is one word, with no `#` or control characters. A name or a setting can't be given
   twice.

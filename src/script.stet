@@ -45,7 +45,14 @@ pub fn parse(script: Str) -> Scenario {
   // Radios are read first, so that a line can name one that's placed further down.
   for wants_radios in [true, false] {
     for index, line in script.lines() {
-      words = line.cut('#').0.words().list()
+      (statement, comment) = line.cut('#')
+      if comment is some(text) and hides_a_line(text) {
+        message =
+          "only white space can follow a CR in a comment, since a line ends with LF or CR LF"
+        fail Mistake { line: index + 1, message }
+      }
+
+      words = statement.words().list()
       if words.is_empty() or (words[0] == "radio") != wants_radios { continue }
       reader.read_line(words) catch bad { fail Mistake { line: index + 1, message: bad.message } }
     }
@@ -57,6 +64,11 @@ pub fn parse(script: Str) -> Scenario {
 
   reader.scenario.faults = Faults(reader.crashes, reader.losses)
   reader.scenario
+}
+
+// A CR alone doesn't end a comment, though an editor may show what follows it as a new line.
+fn hides_a_line(comment: Str) -> Bool {
+  comment.cut('\r').1 is some(rest) and not rest.trim().is_empty()
 }
 
 fn Reader.read_line(edit self, words: [Str]) {
