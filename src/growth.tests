@@ -1,4 +1,5 @@
 // A run's time has to keep in step with its script's length, whatever the script has a lot of.
+import math { tau }
 import random
 import tasks
 import ./geometry { Point }
@@ -68,6 +69,40 @@ test "a walk's decisions are quick among many neighbors, wherever they stand" {
   }
 
   expect totals_in_time(arranged(lines, each(Order.all))) == "1 packet: 0 delivered, 1 failed"
+}
+
+// Half of a ring, west of its center at (0, 0).
+fn arc(radius: Int, count: Size) -> List<Point> {
+  List.filled_by(count, i => {
+    angle = tau / 4.0 + tau / 2.0 * F64(i + 1) / F64(count + 1)
+    (x, y) = (F64(radius) * angle.cos(), F64(radius) * angle.sin())
+    at(x.to_int_clamped(-radius, 0), y.to_int_clamped(-radius, radius))
+  })
+}
+
+test "tries that get no answer are quick, wherever they are and whatever the packet is doing" {
+  set_time_limit(120s)
+  crowds = Layout.all.map(layout => laid_out(layout, 20_000))
+    + [arc(900_000, 2000), arc(400_000, 1000) + arc(900_000, 1000) + laid_out(:field, 5000)]
+
+  // The packet moves closer, gets stuck at S, or comes to S on a walk. Only S is in A's range.
+  send = each("S to -2000000 0", "S to 2000000 0", "A to 2000000 0", "A near 2000000 0")
+  var lines: List<Text> = ["range 1000000", "radio S 0 0", "radio A 1000000 0", "send {send} at 1"]
+  if send.starts_with("S") { lines.push("crash A from 1") }
+  for i, radio in crowds[each(0..crowds.size)] {
+    lines.push("radio r{i} {radio.x} {radio.y}")
+    lines.push("crash r{i} from 1")
+  }
+
+  delivered = if send.contains("near") { "1 delivered, 0 failed" } else { "0 delivered, 1 failed" }
+  expect totals_in_time(arranged(lines, :shuffled)) == "1 packet: {delivered}"
+}
+
+test "many walks are quick through radios that have many neighbors" {
+  var lines: List<Text> = ["range 1000000", "hops 100", "beacons every 1000", "radio S 0 0"]
+  for i, radio in laid_out(each(Layout.all), 5000) { lines.push("radio r{i} {radio.x} {radio.y}") }
+  lines.grow_by(2000, "send S to 1 0 at 1")
+  expect totals_in_time(lines) == "2000 packets: 0 delivered, 2000 failed"
 }
 
 test "failures between crashes are explained quickly, on sparse and dense maps" {
