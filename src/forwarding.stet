@@ -79,41 +79,62 @@ pub fn decide(here: Point, neighbors: [Point], packet: Packet) -> Decision {
     }
   }
 
-  if takes(here, neighbors, packet) { return :deliver }
-  if packet.hops_left == 0 { return :drop(:out_of_hops) }
-  nearest = nearest_to(packet.target, neighbors) else return :drop(:no_neighbors)
+  proof first_turn_is_unique(here, neighbors, packet.walk?.came_from else packet.target)
+  proof first_turn_is_unique(here, neighbors, packet.target)
+  hop_closer(here, neighbors, packet)
+    else decide_by_links(here, links.kept(here, neighbors), packet)
+}
 
-  spent = Packet { target: packet.target, aim: packet.aim, hops_left: packet.hops_left - 1 }
-  if packet.walk is some(walk) and not is_closer(here, walk.stuck_at, packet.target) {
+// The packet's walk, unless it ends at this radio.
+pub fn walk_at(here: Point, packet: Packet) -> Walk? {
+  walk = try packet.walk
+  if is_closer(here, walk.stuck_at, packet.target) { none } else { walk }
+}
+
+// The hop of a packet that's free to move closer, if a neighbor is closer.
+pub fn hop_closer(here: Point, neighbors: [Point], packet: Packet) -> Decision? {
+  if walk_at(here, packet) is not none or packet.aim.is_met(here, packet.target) { return none }
+  if packet.hops_left == 0 { return none }
+
+  nearest = try nearest_to(packet.target, neighbors)
+  if is_closer(nearest, here, packet.target) { :forward(nearest, after_hop(packet)) } else { none }
+}
+
+// Every other decision needs only the links that the radio keeps.
+pub fn decide_by_links(here: Point, kept: [Point], packet: Packet) -> Decision {
+  if takes(here, kept, packet) { return :deliver }
+  if packet.hops_left == 0 { return :drop(:out_of_hops) }
+  if kept.is_empty() { return :drop(:no_neighbors) }
+
+  spent = after_hop(packet)
+  if walk_at(here, packet) is some(walk) {
     best = nearer(here, walk.best, packet.target)
-    continue_walk(here, links.kept(here, neighbors), spent, Walk { ..walk, best })
-  } else if is_closer(nearest, here, packet.target) {
-    :forward(nearest, spent)
-  } else {
-    // The boundary to follow is the one around the gap that lies toward the target.
-    to = next_link(here, links.kept(here, neighbors), after: packet.target)
-    lap = Lap.new(Link { from: here, to }, spent.hops_left)
-    entered_at = geometry.start_of_line
-    walk = Walk { stuck_at: here, came_from: here, entered_at, lap, best: here }
-    :forward(to, Packet { ..spent, walk })
+    return continue_walk(here, kept, spent, Walk { ..walk, best })
   }
+
+  // The boundary to follow is the one around the gap that lies toward the target.
+  to = next_link(here, kept, after: packet.target)
+  lap = Lap.new(Link { from: here, to }, spent.hops_left)
+  entered_at = geometry.start_of_line
+  walk = Walk { stuck_at: here, came_from: here, entered_at, lap, best: here }
+  :forward(to, Packet { ..spent, walk })
+}
+
+fn after_hop(packet: Packet) -> Packet {
+  proved require packet.hops_left > 0
+
+  Packet { target: packet.target, aim: packet.aim, hops_left: packet.hops_left - 1 }
 }
 
 // Whether the radio takes the packet, for which it needs no hop.
-fn takes(here: Point, neighbors: [Point], packet: Packet) -> Bool {
-  proved require not neighbors.has(here), packet.walk?.came_from != here
-  claim result == (has_arrived(here, packet) or ends_first_round(here, neighbors, packet))
-
+fn takes(here: Point, kept: [Point], packet: Packet) -> Bool {
   if packet.aim.is_met(here, packet.target) { return true }
   walk = walk_led_by(here, packet) else return false
   if walk.is_second_round { return true }
-  if here != walk.lap.first_link.from or neighbors.is_empty() { return false }
+  if here != walk.lap.first_link.from or kept.is_empty() { return false }
   if is_closer(here, walk.line_start(), packet.target) { return false }
 
-  kept = links.kept(here, neighbors)
-  to = next_link(here, kept, after: walk.came_from)
-  proof first_turn_is_unique(here, neighbors, walk.came_from, to, walk.lap.first_link.to)
-  to == walk.lap.first_link.to
+  next_link(here, kept, after: walk.came_from) == walk.lap.first_link.to
     and next_gap(here, kept, packet.target, walk) is none
     and not has_new_beginning(here, kept, packet.target, walk)
 }
@@ -121,8 +142,7 @@ fn takes(here: Point, neighbors: [Point], packet: Packet) -> Bool {
 // The walk of a packet for the nearest radio, if it goes on here and this radio is its best.
 fn walk_led_by(here: Point, packet: Packet) -> Walk? {
   if packet.aim is not :nearest { return none }
-  walk = try packet.walk
-  if is_closer(here, walk.stuck_at, packet.target) { return none }
+  walk = try walk_at(here, packet)
   if nearer(here, walk.best, packet.target) == here { walk } else { none }
 }
 

@@ -1,6 +1,7 @@
 // One radio. All that it stores is a table of the neighbors whose beacons it has heard lately.
 import ./forwarding { Decision, Packet }
 import ./geometry { Point, is_closer }
+import ./links
 
 // A neighbor is forgotten once this many of its beacons in a row have been missed.
 pub const patience = 3
@@ -8,8 +9,14 @@ pub const patience = 3
 // Beacons go out in rounds, which are numbered from 0.
 pub type Round = Int where it >= 0
 
-pub type Radio { pub readonly position: Point, last_heard: Map<Point, Round> }
+pub type Radio {
+  pub readonly position: Point,
+  last_heard: Map<Point, Round>,
+  // Its kept links, once a walk has needed them, until the table changes.
+  kept: List<Point>? = none,
+}
   claim not @last_heard.has(@position)
+  claim if @kept is some(ends) { ends == links.kept(@position, @last_heard.keys()) }
 
 // What became of a packet, and the neighbors that were tried first and didn't answer.
 pub data Handling { decision: Decision, silent: List<Point> }
@@ -69,6 +76,7 @@ pub fn Radio.hear(edit self, round: Round, beacons: [Point]) {
       }
   }
 
+  @kept = none
   for index, position in beacons {
     invariant every other: Point {
       @last_heard.get(other)
@@ -112,12 +120,34 @@ pub fn Radio.handle(edit self, packet: Packet, answers: fn(Point) -> Bool) -> Ha
   loop {
     decreases @last_heard.size
 
-    decision = forwarding.decide(@position, @neighbors(), packet)
+    decision = @decide(packet)
     if decision is :forward(to, _) and not answers(to) {
-      _ = @last_heard.swap_remove(to)
+      @forget(to)
       silent.push(to)
     } else {
       return Handling { decision, silent }
     }
   }
+}
+
+// Packets that walk through a radio share one look at its table.
+fn Radio.decide(edit self, packet: Packet) -> Decision {
+  proved require packet.walk?.came_from != @position
+  claim identical(self, Radio { ..old self, kept: @kept })
+  claim result == forwarding.decide(@position, @neighbors(), packet)
+
+  if forwarding.walk_at(@position, packet) is none
+      and forwarding.hop_closer(@position, @neighbors(), packet) is some(decision) {
+    return decision
+  }
+
+  kept = @kept.take() else links.kept(@position, @neighbors())
+  decision = forwarding.decide_by_links(@position, kept, packet)
+  @kept = kept
+  decision
+}
+
+fn Radio.forget(edit self, neighbor: Point) {
+  @kept = none
+  _ = @last_heard.swap_remove(neighbor)
 }

@@ -10,17 +10,26 @@ proof fn nothing_precedes(sweep: Sweep, ends: [Point], earlier: Point, first: Po
   }
 }
 
-proof fn first_turn_is_unique(here: Point, neighbors: [Point], after: Point, a: Point, b: Point) {
-  require not neighbors.has(here), after != here
-  claim if is_first_turn(here, links.kept(here, neighbors), after, a)
-      and is_first_turn(here, links.kept(here, neighbors), after, b) {
-    a == b
-  }
+proof fn first_turn_is_unique(here: Point, neighbors: [Point], after: Point) {
+  require not neighbors.has(here)
 
   spec kept = links.kept(here, neighbors)
-  if a != b and is_first_turn(here, kept, after, a) and is_first_turn(here, kept, after, b) {
-    geometry.sweep_has_no_false_ties(Sweep { center: here, start: after }, a, b)
-    links.same_direction_blocks(here, a, b)
+  claim every a in kept {
+    every b in kept {
+      if after != here
+          and is_first_turn(here, kept, after, a)
+          and is_first_turn(here, kept, after, b) {
+        a == b
+      }
+    }
+  } by {
+    if a != b
+        and after != here
+        and is_first_turn(here, kept, after, a)
+        and is_first_turn(here, kept, after, b) {
+      geometry.sweep_has_no_false_ties(Sweep { center: here, start: after }, a, b)
+      links.same_direction_blocks(here, a, b)
+    }
   }
 }
 
