@@ -6,6 +6,10 @@ pub data Bounds { low: Point, high: Point }
 
 pub fn Bounds.new(point: Point) -> Bounds { Bounds { low: point, high: point } }
 
+pub spec fn Bounds.has(self, point: Point) -> Bool {
+  @low.x <= point.x <= @high.x and @low.y <= point.y <= @high.y
+}
+
 pub fn Bounds.joined(self, other: Bounds) -> Bounds {
   Bounds {
     low: Point { x: min(@low.x, other.low.x), y: min(@low.y, other.low.y) },

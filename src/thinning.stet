@@ -1,0 +1,61 @@
+// The links that a radio keeps, as it forgets one kept neighbor after another.
+//
+// Each link that's set aside is filed under one neighbor that blocks it, and needs no other look
+// until that neighbor is forgotten.
+import ./bounds { Bounds }
+import ./geometry { Point, dot, is_closer }
+import ./links
+import ./regions { Region }
+
+pub type Thinning {
+  here: Point,
+  neighbors: Region,  // Those that aren't forgotten count as working.
+  pub readonly kept: List<Point> = [],
+  blocked_by: Map<Point, List<Point>> = Map(),
+}
+
+// There has to be a neighbor.
+pub fn Thinning.new(here: Point, neighbors: [Point]) -> Thinning {
+  var thinning = Thinning { here, neighbors: Region(neighbors, few: 16) }
+  for end in neighbors { thinning.file(end) }
+  thinning
+}
+
+// The neighbor has to be one to which a link is kept.
+pub fn Thinning.forget(edit self, neighbor: Point) {
+  @kept.retain(end => end != neighbor)
+  @neighbors.mark(neighbor, is_up: false)
+  for end in @blocked_by.swap_remove(neighbor) else [] { @file(end) }
+}
+
+fn Thinning.file(edit self, end: Point) {
+  if find_witness(@neighbors, @here, end) is some(witness) {
+    @blocked_by.get_or_insert(witness, []).push(end)
+  } else {
+    @kept.push(end)
+  }
+}
+
+// A witness that's far from `here` is likely to be forgotten late, so the search begins with those.
+fn find_witness(region: Region, here: Point, end: Point) -> Point? {
+  if region.sample is none or not may_block(region.bounds, here, end) { return none }
+  [low, high] = region.halves
+    else return region.working.first_where(witness => links.blocks(witness, here, end))
+
+  if is_closer(low.bounds.farthest_point(here), high.bounds.farthest_point(here), here) {
+    find_witness(high, here, end) else find_witness(low, here, end)
+  } else {
+    find_witness(low, here, end) else find_witness(high, here, end)
+  }
+}
+
+// Whether a rectangle reaches into the circle that has the link as its diameter.
+fn may_block(bounds: Bounds, a: Point, b: Point) -> Bool {
+  claim every witness: Point {
+    if bounds.has(witness) and links.blocks(witness, a, b) { result }
+  }
+
+  // If the middle falls between two whole numbers, they're equally near it.
+  middle = Point { x: (a.x + b.x) / 2, y: (a.y + b.y) / 2 }
+  dot(bounds.nearest_point(middle), a, b) <= 0
+}
