@@ -195,7 +195,8 @@ pub fn nearer(a: Point, b: Point, target: Point) -> Point {
   if rank(a, target) <= rank(b, target) { a } else { b }
 }
 
-fn rank(radio: Point, target: Point) -> (Int, Int, Int) {
+// Of two radios, the one with the lower rank is preferred.
+pub fn rank(radio: Point, target: Point) -> (Int, Int, Int) {
   (squared_distance(radio, target), radio.x, radio.y)
 }
 

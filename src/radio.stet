@@ -2,9 +2,15 @@
 import ./forwarding { Decision, Packet }
 import ./geometry { Point, is_closer }
 import ./links
+import ./tries
 
 // A neighbor is forgotten once this many of its beacons in a row have been missed.
 pub const patience = 3
+
+// Getting ready for a long run of unanswered tries costs about this many passes over a table. A
+// decision takes a few, and one more for each kept link.
+const passes_to_prepare = 128
+const passes_to_decide = 4
 
 // Beacons go out in rounds, which are numbered from 0.
 pub type Round = Int where it >= 0
@@ -116,16 +122,23 @@ pub fn Radio.handle(edit self, packet: Packet, answers: fn(Point) -> Bool) -> Ha
     if (old self).knows(other) and answers(other) { result.considers(other, @position, packet) }
   }
 
-  var silent = List<Point>()
+  var silent = List<Point>(), passes = 0
   loop {
     decreases @last_heard.size
 
     decision = @decide(packet)
-    if decision is :forward(to, _) and not answers(to) {
-      @forget(to)
-      silent.push(to)
-    } else {
-      return Handling { decision, silent }
+    :forward(to, _) = decision else return Handling { decision, silent }
+    if answers(to) { return Handling { decision, silent } }
+
+    passes += passes_to_decide + (@kept?.size else 0)
+    @forget(to)
+    silent.push(to)
+    if passes >= passes_to_prepare {
+      passes = 0
+      for other in tries.unanswered(@position, @neighbors(), packet, answers) {
+        @forget(other)
+        silent.push(other)
+      }
     }
   }
 }

@@ -13,8 +13,8 @@ pub type Region {
   pub readonly working: List<Point> = [],
 }
 
-// The radios all start out as working. It's quicker to look at a few than to cut their region again.
-// Each cut halves the longer side, so regions nest no more than 62 deep.
+// The radios all start out as working. It's quicker to look at a few than to cut their region
+// again. Each cut halves the longer side, so regions nest no more than 62 deep.
 pub fn Region.new(radios: [Point], few: Positive) -> Region {
   require not radios.is_empty()
 
