@@ -36,3 +36,17 @@ awk 'BEGIN {
   }
 }' > script
 expect_totals 30 "3200 packets: 0 delivered, 3200 failed"
+
+# Two crowds of 50,000 are just out of each other's range, and each radio reboots once.
+awk 'BEGIN {
+  print "range 1000\nradio A -5000 0\nradio B 5000 0"
+  for (i = 0; i < 100000; i++) {
+    t = i * 7919 % 100000
+    printf "radio r%d %d %d\n", i, i % 200 + (i < 50000 ? 0 : 1250), i % 50000 / 200
+    printf "crash r%d from %d until %d\n", i, t, t + 5
+  }
+
+  for (t = 0; t < 100000; t += 100) printf "send A to B at %d\n", t
+}' > script
+expect_totals 10 "1000 packets: 0 delivered, 1000 failed"
+test "$(grep -c '^  on the map: no chain ' out)" = 1000
