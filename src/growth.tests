@@ -118,6 +118,38 @@ test "failures between crashes are explained quickly, on sparse and dense maps" 
   expect totals_in_time(arranged(lines, :shuffled)) == "10000 packets: 0 delivered, 10000 failed"
 }
 
+type Standoff = side_by_side | slanted | surrounded
+
+// Two crowds that a range of a million just fails to join, where they face each other.
+fn facing(standoff: Standoff, count: Size) -> List<Point> {
+  block = laid_out(:field, count)
+  match standoff {
+    :side_by_side => block + block.map(radio => at(radio.x - 1_000_100, radio.y))
+    :slanted => {
+      bank = List.filled_by(count, i => at(-20 * i, 20 * i))
+      bank + bank.map(radio => at(radio.x + 707_107, radio.y + 707_107))
+    }
+    :surrounded => block + arc(1_000_300, count)
+  }
+}
+
+test "failures are explained quickly beside crowds that are just out of range, and reboot" {
+  set_time_limit(120s)
+  var lines: List<Text> = ["range 1000000", "radio A 9000000 0", "radio B -9000000 0"]
+  standoff = each(Standoff.all)
+  for i, radio in facing(standoff, 10_000) {
+    now = i * 7919 % 20_000
+    lines.push("radio r{i} {radio.x} {radio.y}")
+    lines.push("crash r{i} from {now} until {now + 5}")
+  }
+
+  // This one would join the crowds, but it's down for all but the last packet.
+  bridge = if standoff is :slanted { "400000 400000" } else { "-500000 0" }
+  lines.append(["radio bridge {bridge}", "crash bridge from 0 until 19900"])
+  for now in 0..20_000 by 100 { lines.push("send A to B at {now}") }
+  expect totals_in_time(arranged(lines, :shuffled)) == "200 packets: 0 delivered, 200 failed"
+}
+
 test "restarts among many neighbors cost nothing for packets that go no farther" {
   (hop_limit, send, totals) =
     each((1, "A to S", "10000 delivered, 0 failed"), (0, "S to A", "0 delivered, 10000 failed"))
