@@ -1,7 +1,7 @@
 // Which radios a chain of links joins, as radios are added and the latest are taken away again.
 // It's a union-find that can be undone, which graph.UnionFind can't.
 import ./bounds { Bounds }
-import ./coverage { is_in_range }
+import ./crowds { Crowd, Side }
 import ./geometry { Point }
 import ./scenario { Positive }
 
@@ -10,7 +10,7 @@ import ./scenario { Positive }
 type Cell = (Int, Int)
 
 // The radios of one cell. Each island is a tree of groups, whose root is its own parent.
-type Group { radios: List<Point> = [], parent: Size, tree_size: Int = 1 }
+type Group { radios: Crowd = Crowd(), parent: Size, tree_size: Int = 1 }
 
 type Change = opened(Cell) | added_to(group: Size) | attached(root: Size, parent_bounds: Bounds)
 
@@ -34,11 +34,16 @@ pub fn Islands.add(edit self, radio: Point) {
     for north in -2..=2 {
       theirs = @group_in.get((cell.0 + east, cell.1 + north)) else continue
       (a, b) = (@root(ours), @root(theirs))
-      if a != b and @groups[theirs].radios.any(other => is_in_range(radio, other, @range)) {
+      if a != b and @groups[theirs].radios.reaches(radio, facing_side(east, north), @range) {
         @merge(a, b)
       }
     }
   }
+}
+
+// The side of another cell that faces ours, given how far east and north of ours it is.
+fn facing_side(east: Int, north: Int) -> Side {
+  if east < 0 { :east } else if east > 0 { :west } else if north < 0 { :north } else { :south }
 }
 
 // Both radios have to have been added.
@@ -63,7 +68,7 @@ pub fn Islands.undo_to(edit self, mark: Size) {
         _ = @bounds.pop()
         _ = @group_in.swap_remove(cell)
       }
-      :added_to(group) => _ = @groups[group].radios.pop()
+      :added_to(group) => @groups[group].radios.pop()
       :attached(root, parent_bounds) => {
         parent = replace(edit @groups[root].parent, root)
         @groups[parent].tree_size -= @groups[root].tree_size
