@@ -102,6 +102,8 @@ pub fn hop_closer(here: Point, neighbors: [Point], packet: Packet) -> Decision? 
 
 // Every other decision needs only the links that the radio keeps.
 pub fn decide_by_links(here: Point, kept: [Point], packet: Packet) -> Decision {
+  claim if result is :forward(to, _) { kept.has(to) }
+
   if takes(here, kept, packet) { return :deliver }
   if packet.hops_left == 0 { return :drop(:out_of_hops) }
   if kept.is_empty() { return :drop(:no_neighbors) }

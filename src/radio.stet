@@ -23,6 +23,7 @@ pub type Radio {
 }
   claim not @last_heard.has(@position)
   claim if @kept is some(ends) { ends == links.kept(@position, @last_heard.keys()) }
+  claim if @kept is some(ends) { ends.is_empty() == @last_heard.is_empty() }
 
 // What became of a packet, and the neighbors that were tried first and didn't answer.
 pub data Handling { decision: Decision, silent: List<Point> }
@@ -125,6 +126,8 @@ pub fn Radio.handle(edit self, packet: Packet, answers: fn(Point) -> Bool) -> Ha
   var silent = List<Point>(), passes = 0
   loop {
     decreases @last_heard.size
+    invariant @has_lost_just(silent, old self)
+    invariant every other in silent { not answers(other) }
 
     decision = @decide(packet)
     :forward(to, _) = decision else return Handling { decision, silent }
@@ -135,11 +138,21 @@ pub fn Radio.handle(edit self, packet: Packet, answers: fn(Point) -> Bool) -> Ha
     silent.push(to)
     if passes >= passes_to_prepare {
       passes = 0
+      spec size = @last_heard.size
       for other in tries.unanswered(@position, @neighbors(), packet, answers) {
+        invariant @has_lost_just(silent, old self) and @last_heard.size <= size
+        invariant every tried in silent { not answers(tried) }
+
         @forget(other)
         silent.push(other)
       }
     }
+  }
+}
+
+spec fn Radio.has_lost_just(self, lost: [Point], before: Radio) -> Bool {
+  (every other in lost { before.knows(other) }) and every other: Point {
+    @knows(other) == (before.knows(other) and not lost.has(other))
   }
 }
 
@@ -148,6 +161,9 @@ fn Radio.decide(edit self, packet: Packet) -> Decision {
   proved require packet.walk?.came_from != @position
   claim identical(self, Radio { ..old self, kept: @kept })
   claim result == forwarding.decide(@position, @neighbors(), packet)
+  claim if result is :drop(:no_neighbors) {
+    every other: Point { not @knows(other) }
+  }
 
   if forwarding.walk_at(@position, packet) is none
       and forwarding.hop_closer(@position, @neighbors(), packet) is some(decision) {

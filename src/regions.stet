@@ -17,9 +17,18 @@ pub type Region {
 // again. Each cut halves the longer side, so regions nest no more than 62 deep.
 pub fn Region.new(radios: [Point], few: Positive) -> Region {
   require not radios.is_empty()
+  decreases radios.size
 
   var bounds = Bounds(radios[0])
-  for radio in radios { bounds = bounds.joined(Bounds(radio)) }
+  for radio in radios {
+    // So a cut always leaves a radio in the high half.
+    invariant radios.any(other => other.x == bounds.high.x)
+    invariant radios.any(other => other.y == bounds.high.y)
+    invariant bounds.low.x <= bounds.high.x and bounds.low.y <= bounds.high.y
+
+    bounds = bounds.joined(Bounds(radio))
+  }
+
   if radios.size <= few { return Region { bounds, sample: radios[0], working: radios } }
 
   low = Region(radios.filter(radio => is_in_low_half(radio, bounds)), few)

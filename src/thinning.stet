@@ -2,6 +2,8 @@
 //
 // Each link that's set aside is filed under one neighbor that blocks it, and needs no other look
 // until that neighbor is forgotten.
+part proofs/thinning
+
 import ./bounds { Bounds }
 import ./geometry { Point, dot, is_closer }
 import ./links
@@ -12,11 +14,23 @@ pub type Thinning {
   neighbors: Region,  // Those that aren't forgotten count as working.
   pub readonly kept: List<Point> = [],
   blocked_by: Map<Point, List<Point>> = Map(),
+  pub readonly table: ProofOnly<List<Point>>,  // The neighbors that it began with.
 }
+  claim every end in @kept { @table.has(end) }
+  claim every _, ends in @blocked_by {
+    every end in ends { @table.has(end) }
+  }
 
 // There has to be a neighbor.
 pub fn Thinning.new(here: Point, neighbors: [Point]) -> Thinning {
-  var thinning = Thinning { here, neighbors: Region(neighbors, few: 16) }
+  claim result.table == neighbors
+
+  var thinning = Thinning {
+    here,
+    neighbors: Region(neighbors, few: 16),
+    table: proof_only(neighbors),
+  }
+
   for end in neighbors { thinning.file(end) }
   thinning
 }
@@ -29,6 +43,8 @@ pub fn Thinning.forget(edit self, neighbor: Point) {
 }
 
 fn Thinning.file(edit self, end: Point) {
+  proved require @table.has(end)
+
   if find_witness(@neighbors, @here, end) is some(witness) {
     @blocked_by.get_or_insert(witness, []).push(end)
   } else {
@@ -53,6 +69,9 @@ fn find_witness(region: Region, here: Point, end: Point) -> Point? {
 fn may_block(bounds: Bounds, a: Point, b: Point) -> Bool {
   claim every witness: Point {
     if bounds.has(witness) and links.blocks(witness, a, b) { result }
+  } by {
+    least_near_middle(a.x, b.x, bounds.low.x, bounds.high.x, witness.x)
+    least_near_middle(a.y, b.y, bounds.low.y, bounds.high.y, witness.y)
   }
 
   // If the middle falls between two whole numbers, they're equally near it.
