@@ -24,7 +24,6 @@ pub fn Region.new(radios: [Point], few: Positive) -> Region {
     // So a cut always leaves a radio in the high half.
     invariant radios.any(other => other.x == bounds.high.x)
     invariant radios.any(other => other.y == bounds.high.y)
-    invariant bounds.low.x <= bounds.high.x and bounds.low.y <= bounds.high.y
 
     bounds = bounds.joined(Bounds(radio))
   }

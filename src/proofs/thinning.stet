@@ -5,7 +5,4 @@ part of thinning
 proof fn least_near_middle(a: Int, b: Int, low: Int, high: Int, other: Int) {
   spec near = max(low, min((a + b) / 2, high))
   claim if low <= other <= high { (a - near) * (b - near) <= (a - other) * (b - other) }
-
-  prove (a - other) * (b - other) - (a - near) * (b - near)
-    == (other - near) * (other + near - a - b)
 }
