@@ -1052,6 +1052,35 @@ test "starting again needs a hop, even for the radio that would have taken the p
   )
 }
 
+test "a second start isn't used up by a link that doesn't answer" with scenarios {
+  expect_report(
+    """
+      range 5
+      radio A 1 3
+      radio B 5 0
+      radio C 3 8
+      radio D 0 7
+      radio E 2 10
+      crash E from 0 until 20
+
+      # F is up just long enough for C to learn it, and is the first turn from B.
+      radio F 5 5
+      crash F from 0 until 20
+      crash F from 21
+      send C to B at 19
+      """,
+    """
+      packet 1: C to B, sent at tick 19
+        path: C D E C E D A B
+        detour: stuck at C, walked C D E C E D A, started again at C, closer at A (squared distance 25 < 68)
+        no answer: C tried F at tick 22
+        delivered at tick 26 after 7 hops
+
+      1 packet: 1 delivered, 0 failed
+      """,
+  )
+}
+
 test "a packet starts again if a radio that wakes leaves it going in circles" with scenarios {
   expect_report(
     """
