@@ -1,11 +1,7 @@
 # Notes
 
 ## Open questions
-- With `hold packets`, what should be printed if the radio never learns a neighbor and never crashes?
-  Its packet would wait forever, which rule 4 forbids. So the simulation records the failure at the
-  tick when that wait would begin, with "knew of no neighbor" and no `waited` line, just as without
-  the setting. No real radio could tell that its wait is endless. A time limit on waits would be the
-  other way to end them.
+None.
 
 ## Rules that must always hold
 1. A packet that isn't on a boundary walk goes to the neighbor nearest its destination, and only if
@@ -87,6 +83,7 @@ Rules 1 to 11 and 15 cover `within` and `near` packets too. Their destination is
 - With `hold packets`, a packet waits just where it would have failed with "knew of no neighbor", even
   if the last neighbor has only just failed to answer. One that's taken, or fails for another reason,
   doesn't wait.
+- A packet that would wait forever fails at the tick when its wait would begin, with no `waited` line.
 - A waiting radio asks for nothing, so its wait ends at the first regular beacon that reaches it, or
   at its crash. If both fall on one tick, the crash comes first, and the packet is lost.
 - As a wait ends, the packet takes its turn in the script's order among that tick's packets, however

@@ -1,4 +1,6 @@
 # Reviews
+Bugs 1 to 4 below, and the gap about a CR in a comment, have been dealt with since. The owner has
+decided that the other gaps stand as built.
 
 ## 2027-01-08, at 4e999cf
 No wrong answer or panic was found. Two layouts take minutes where README.md promises seconds.
