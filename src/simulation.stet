@@ -224,8 +224,13 @@ fn advance(edit journey: Journey, edit network: Network) -> Outcome? {
   handling =
     network.hand_to(journey.holder(), journey.packet, journey.now()) else return :holder_down
   outcome = journey.record(handling)
+
+  // This step and the next keep the proof about waits short.
+  prove has_true_waits(journey, network.scenario)
   if outcome is not some(:dropped(:no_neighbors)) { return outcome }
 
+  // A radio with a dependable neighbor would have known it.
+  prove every other: Point { not network.scenario.is_dependable(journey.holder(), other) }
   journey.wait(until: network.end_of_wait(journey.holder(), journey.now()) else return outcome)
   none
 }
