@@ -1,16 +1,7 @@
 // These tests run the real main on a simulated machine.
 import tasks
 import server/scenarios { CommandResult, run_command }
-
-// A and E face each other across a gap, and the only way around is by B, C and D.
-const horseshoe = """
-  range 5
-  radio A 0 0
-  radio B 0 5
-  radio C 4 8
-  radio D 8 5
-  radio E 8 0
-  """
+import ./named_maps { diamond, fence, horseshoe, lake, late_riser, pair, row, square }
 
 fn expect_report(input: Str, report: Str) {
   scenarios.run(main, autostart: false, () => {
@@ -88,15 +79,6 @@ test "lost beacons, and the hop limit" with scenarios {
 }
 
 test "a walk that changes boundary" with scenarios {
-  fence = """
-    range 14
-    radio S 0 0
-    radio U 1 7
-    radio V 1 -7
-    radio W 11 10
-    radio T 15 0
-    """
-
   expect_report(
     "{fence}\nlose S from 0\nsend S to T at 0",
     """
@@ -201,17 +183,6 @@ test "a damaged script is refused or run, with no panic or hang" (position: u16,
     () => report.text(scenario, simulation.run(scenario)).size,
   )
 }
-
-// A reaches D by B, or else by C.
-const diamond = """
-  range 5
-  radio A 0 0
-  radio B 4 0
-  radio C 4 3
-  radio D 8 0
-  """
-
-const pair = "range 5\nradio A 0 0\nradio B 5 0"
 
 test "a radio that has restarted relays and sends packets at once" with scenarios {
   expect_report(
@@ -436,20 +407,6 @@ test "a neighbor that was learned by asking is forgotten at once if it's silent"
   )
 }
 
-const lake = """
-  range 5
-  radio A -4 0
-  radio B 0 0
-  radio C 0 5
-  radio D 4 8
-  radio E 8 5
-  radio F 8 0
-  radio G 12 0
-  radio H 0 -5
-  radio K 4 -8
-  radio J 8 -5
-  """
-
 test "the first radio inside the distance takes a packet, even its sender" with scenarios {
   expect_report(
     """
@@ -537,8 +494,6 @@ test "a packet for the nearest radio is taken after a whole boundary, or at the 
       """,
   )
 }
-
-const square = "range 4\nradio A 0 0\nradio B 4 0\nradio C 4 4\nradio D 0 4"
 
 test "a second round takes every sender's packet to the same one of equally near radios"
     with scenarios {
@@ -694,10 +649,7 @@ test "a second round fails if the best radio has crashed" with scenarios {
 test "the map says whether a dropped packet could have got inside its distance" with scenarios {
   expect_report(
     """
-      range 5
-      radio A 0 0
-      radio B 4 0
-      radio C 8 0
+      {row}
       radio D 12 0
       radio Z 20 0
       crash D from 40
@@ -736,12 +688,11 @@ test "the map says whether a dropped packet could have got inside its distance" 
   )
 }
 
-const row = "range 5\nhold packets\nradio A 0 0\nradio B 4 0\nradio C 8 0"
-
 test "a sender holds its packets until it learns a neighbor" with scenarios {
   expect_report(
     """
       {row}
+      hold packets
       # A wakes before B, and learns it from the beacons of tick 10.
       crash A from 1 until 3
       crash B from 1 until 5
@@ -778,6 +729,7 @@ test "a packet can wait twice, and waiting costs no hop" with scenarios {
   expect_report(
     """
       {row}
+      hold packets
       # One packet waits twice, and waiting costs no hop.
       hops 2
       lose B to A from 0 until 11
@@ -801,6 +753,7 @@ test "a packet waits after the last neighbor is silent, unless it's taken at onc
   expect_report(
     """
       {row}
+      hold packets
       crash B from 2 until 15
       send A to C at 3
       send A to C within 4 at 4
@@ -831,6 +784,7 @@ test "a crash ends a wait, even a short one or one at the tick of the beacons" w
   expect_report(
     """
       {row}
+      hold packets
       # A is up again before the next beacons, and C crashes just as they go out.
       lose B from 0 until 5
       crash A from 6 until 7
@@ -862,18 +816,8 @@ test "a crash ends a wait, even a short one or one at the tick of the beacons" w
 test "a packet that waits on a walk stays on it" with scenarios {
   expect_report(
     """
-      range 5
+      {lake}
       hold packets
-      radio A -4 0
-      radio B 0 0
-      radio C 0 5
-      radio D 4 8
-      radio E 8 5
-      radio F 8 0
-      radio G 12 0
-      radio H 0 -5
-      radio K 4 -8
-      radio J 8 -5
       # C hears nobody until tick 20, and the walk then goes on.
       lose B to C from 0 until 15
       lose D to C from 0 until 15
@@ -903,6 +847,7 @@ test "a packet with no hops left doesn't wait, and the map is asked about its la
   expect_report(
     """
       {row}
+      hold packets
       hops 1
       # B hears nobody until tick 30. C is down only from 15 to 24.
       lose B to A from 0 until 20
@@ -933,6 +878,7 @@ test "a wait can last until the far future" with scenarios {
   expect_report(
     """
       {row}
+      hold packets
       lose B to A from 0 until 999999999999999995
       send A to C at 7
       """,
@@ -949,7 +895,7 @@ test "a wait can last until the far future" with scenarios {
 
 test "holding packets can't be set twice" with scenarios {
   scenarios.run(main, autostart: false, () => {
-    expect run_command("", input: "{row}\nhold packets\nsend A to C at 0\n")
+    expect run_command("", input: "{row}\nhold packets\nhold packets\nsend A to C at 0\n")
       == CommandResult { exit_code: 1, stderr: "route: line 6: hold is set twice\n" }
   })
 }
@@ -958,6 +904,7 @@ test "a packet fails at once if nothing would ever end its wait" with scenarios 
   expect_report(
     """
       {row}
+      hold packets
       radio Z 99 0
       lose B to A from 0 until 5
       lose A to B from 0
@@ -993,13 +940,7 @@ test "a packet fails at once if nothing would ever end its wait" with scenarios 
 test "a packet starts again if a radio has woken on the boundary that it walked" with scenarios {
   expect_report(
     """
-      range 5
-      radio A 1 3
-      radio B 5 0
-      radio C 3 8
-      radio D 0 7
-      radio E 2 10
-      crash E from 0 until 20
+      {late_riser}
       send C to B at 19
       send C near B at 19
       """,
@@ -1023,14 +964,8 @@ test "starting again needs a hop, even for the radio that would have taken the p
     with scenarios {
   expect_report(
     """
+      {late_riser}
       hops 3
-      range 5
-      radio A 1 3
-      radio B 5 0
-      radio C 3 8
-      radio D 0 7
-      radio E 2 10
-      crash E from 0 until 20
       send C to B at 19
       send C near B at 19
       """,
@@ -1055,14 +990,7 @@ test "starting again needs a hop, even for the radio that would have taken the p
 test "a second start isn't used up by a link that doesn't answer" with scenarios {
   expect_report(
     """
-      range 5
-      radio A 1 3
-      radio B 5 0
-      radio C 3 8
-      radio D 0 7
-      radio E 2 10
-      crash E from 0 until 20
-
+      {late_riser}
       # F is up just long enough for C to learn it, and is the first turn from B.
       radio F 5 5
       crash F from 0 until 20

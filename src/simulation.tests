@@ -3,28 +3,26 @@ import ./forwarding { Failure }
 import ./geometry { Point }
 import ./maps { at, in_range }
 import ./model
+import ./named_maps { diamond, fence, row, square }
 import ./scenario { Send }
 import ./script
 import ./worlds { Fault, Kind, Trip, World }
 
-const diamond = "range 5\nradio A 0 0\nradio B 4 0\nradio C 4 3\nradio D 8 0\n"
-
 test "a packet is lost with a radio that crashes while it holds it" {
-  [ending] = run(script.parse("{diamond}send A to D at 3\ncrash B from 4")) else panic("one packet")
+  [ending] =
+    run(script.parse("{diamond}\nsend A to D at 3\ncrash B from 4")) else panic("one packet")
   expect ending.outcome == :holder_down and ending.journey.holder() == at(4, 0)
 }
 
 test "of two packets in one tick, the first finds a crashed radio and the second avoids it" {
-  endings = run(script.parse("{diamond}send A to D at 3\nsend A to D at 3\ncrash B from 1"))
+  endings = run(script.parse("{diamond}\nsend A to D at 3\nsend A to D at 3\ncrash B from 1"))
   expect endings.map(ending => ending.outcome) == [:delivered, :delivered]
   expect endings.map(ending => ending.journey.silences.size) == [1, 0]
 }
 
 test "a walk can change boundary with no beacon lost, if the radio where it got stuck crashes" {
-  fence = "range 14\nradio S 0 0\nradio U 1 7\nradio V 1 -7\nradio W 11 10\nradio T 15 0\n"
-
   // The first packet makes U forget S, just before U deals with the second.
-  endings = run(script.parse("{fence}crash S from 1\nsend U to S at 1\nsend S to T at 0"))
+  endings = run(script.parse("{fence}\ncrash S from 1\nsend U to S at 1\nsend S to T at 0"))
   walker = endings.first_where(ending => ending.journey.number == 1) else panic("it ends")
   expect walker.journey.hops.map(hop => hop.changes_gap) == [false, true, false]
   expect walker.outcome == :delivered
@@ -40,7 +38,7 @@ test "one crash can fail a walk that has a route, until the radios around it hav
 
 test "a radio that has just restarted passes packets on" {
   sends = "send A to D at 3\nsend A to D at 9"
-  endings = run(script.parse("{diamond}crash B from 1 until 2\n{sends}"))
+  endings = run(script.parse("{diamond}\ncrash B from 1 until 2\n{sends}"))
   expect endings.map(ending => ending.outcome) == [:delivered, :delivered]
 }
 
@@ -223,11 +221,8 @@ test "radios that wake never cost a packet its route, if any radio could have no
   }
 }
 
-// All four are equally near the middle, where A wins the tie. A walk goes A D C B.
-const square = "range 4\nradio A 0 0\nradio B 4 0\nradio C 4 4\nradio D 0 4\n"
-
 fn trip_around_square(lines: Str) -> (Text, Outcome) {
-  parsed = script.parse("{square}{lines}")
+  parsed = script.parse("{square}\n{lines}")
   ending = run(parsed).first_where(ending => ending.journey.number == 0) else panic("it ends")
   path = [ending.journey.send.source] + ending.journey.hops.map(hop => hop.to)
   (path.map(radio => parsed.name(radio)).join(""), ending.outcome)
@@ -292,11 +287,8 @@ test "once the faults are over, connected senders all reach the same nearest rad
 test "packets whose waits end take their turns in the script's order" {
   // Both reach B at tick 11, where only the first finds that C has crashed.
   lines = """
-    range 5
+    {row}
     hold packets
-    radio A 0 0
-    radio B 4 0
-    radio C 8 0
     lose B to A from 0 until 5
     crash C from 11
     send A to C at {each(1, 10)}
