@@ -2,7 +2,7 @@
 // scripts and their reports for each subject.
 import tasks
 import server/scenarios { CommandResult, run_command }
-import ./named_maps { horseshoe }
+import ./named_maps { horseshoe, lake }
 
 fn expect_result(input: Str, expected: CommandResult) {
   scenarios.run(main, autostart: false, () => { expect run_command("", input: input) == expected })
@@ -14,6 +14,45 @@ pub fn expect_report(input: Str, report: Str) {
 
 pub fn expect_refusal(input: Str, message: Str) {
   expect_result(input, CommandResult { exit_code: 1, stderr: "route: {message}\n" })
+}
+
+test "a script is read from the file that's named" with scenarios {
+  text = """
+    {lake}
+    # With D down, the way around is the south shore, until K forgets J.
+    crash D from 11
+    lose J to K from 20 until 60
+    send A to G at 40
+    send A to G at 12
+    send A to 4 0 at 60
+    """
+
+  expected = """
+    packet 1: A to G, sent at tick 40
+      path: A B C B A B H K H B C B A B H K
+      detour: stuck at B, walked B C B A B H K, closer at K (squared distance 128 < 144)
+      detour: stuck at K, walked K H B C B A B H K, never closer (squared distance 128)
+      failed at tick 55 after 15 hops: K found that the whole boundary had been walked
+      on the map: a chain of working radios led from K to G
+
+    packet 2: A to G, sent at tick 12
+      path: A B C B A B H K J F G
+      detour: stuck at B, walked B C B A B H K, closer at K (squared distance 128 < 144)
+      no answer: C tried D at tick 14
+      delivered at tick 22 after 10 hops
+
+    packet 3: A to (4, 0), sent at tick 60
+      path: A B C B A B H K J F G F E F J K H B
+      detour: stuck at B, walked B C B A B H K J F G F E F J K H B, never closer (squared distance 16)
+      failed at tick 77 after 17 hops: B found that the whole boundary had been walked
+      on the map: no radio stands at (4, 0)
+
+    3 packets: 1 delivered, 2 failed
+    """
+
+  scenarios.run(main, autostart: false, files: [("field/lake.txt", text)], () => {
+    expect run_command("field/lake.txt") == CommandResult { stdout: "{expected}\n" }
+  })
 }
 
 test "each exit code" with scenarios {
@@ -30,8 +69,10 @@ test "each exit code" with scenarios {
         stderr: "route: the script needs a line such as: range 10\n",
       }
 
-      expect run_command("x")
-        == CommandResult { exit_code: 2, stderr: "route: \"x\": no such file or folder\n" }
+      expect run_command("missing.txt") == CommandResult {
+        exit_code: 2,
+        stderr: "route: \"missing.txt\": no such file or folder\n",
+      }
     },
   )
 }

@@ -10,6 +10,13 @@ test "a negative distance is refused" with scenarios {
   )
 }
 
+test "a packet for the nearest radio can't have a distance" with scenarios {
+  expect_refusal(
+    "range 5\nradio A 0 0\nsend A near 1 2 within 3 at 0\n",
+    "line 3: a packet for the nearest radio can't have within",
+  )
+}
+
 test "holding packets can't be set twice" with scenarios {
   expect_refusal(
     "{row}\nhold packets\nhold packets\nsend A to C at 0\n",

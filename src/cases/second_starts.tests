@@ -121,6 +121,35 @@ test "a second start isn't used up by a link that doesn't answer" with scenarios
   )
 }
 
+test "a packet for the nearest radio also keeps its second start after a silent link"
+    with scenarios {
+  expect_report(
+    """
+      {late_riser}
+      # F is up just long enough for C to learn it, and doesn't use up the second start.
+      radio F 5 5
+      crash F from 0 until 20
+      crash F from 21
+      send C near B at 19
+      send C to B at 19
+      """,
+    """
+      packet 1: C to the radio nearest B, sent at tick 19
+        path: C D E C E D A B
+        detour: stuck at C, walked C D E C E D A, started again at C, closer at A (squared distance 25 < 68)
+        no answer: C tried F at tick 22
+        delivered to B at tick 26 after 7 hops (squared distance 0)
+
+      packet 2: C to B, sent at tick 19
+        path: C D E C E D A B
+        detour: stuck at C, walked C D E C E D A, started again at C, closer at A (squared distance 25 < 68)
+        delivered at tick 26 after 7 hops
+
+      2 packets: 2 delivered, 0 failed
+      """,
+  )
+}
+
 test "a holder that's closer than the stand-in takes its place" with scenarios {
   expect_report(
     """

@@ -244,3 +244,39 @@ test "a packet fails at once if nothing would ever end its wait" with scenarios 
       """,
   )
 }
+
+test "a packet that would wait forever fails, even at its sender" with scenarios {
+  expect_report(
+    """
+      range 5
+      hold packets
+      radio A 0 0
+      radio B 4 0
+      radio Z 99 0
+      # Nothing ever ends a wait at A, nor at Z after its one crash.
+      lose B from 0
+      crash Z from 50 until 60
+      send A to B at 3
+      send Z to A at 1
+      send Z near 98 0 at 60
+      """,
+    """
+      packet 1: A to B, sent at tick 3
+        path: A
+        failed at tick 3 after 0 hops: A knew of no neighbor
+        on the map: a chain of working radios led from A to B
+
+      packet 2: Z to A, sent at tick 1
+        path: Z
+        waited: at Z from tick 1 until tick 50
+        failed at tick 50 after 0 hops: Z was down when it had the packet
+
+      packet 3: Z to the radio nearest (98, 0), sent at tick 60
+        path: Z
+        failed at tick 60 after 0 hops: Z knew of no neighbor
+        on the map: the nearest working radio was Z
+
+      3 packets: 0 delivered, 3 failed
+      """,
+  )
+}
