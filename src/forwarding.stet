@@ -15,7 +15,8 @@ pub data Packet { target: Point, aim: Aim = :exact, hops_left: Size, walk: Walk?
 pub data Walk {
   stuck_at: Point,
   came_from: Point,
-  entered_at: Crossing,  // Where the line from line_start() to the target enters the current gap.
+  // Where the line from line_start() to the target enters the current gap.
+  entered_at: Crossing = geometry.start_of_line,
   lap: Lap,
   best: Point,  // The nearest radio that has passed the packet on in this walk.
   is_second_round: Bool = false,
@@ -104,22 +105,18 @@ pub fn hop_closer(here: Point, neighbors: [Point], packet: Packet) -> Decision? 
 pub fn decide_by_links(here: Point, kept: [Point], packet: Packet) -> Decision {
   claim if result is :forward(to, _) { kept.has(to) }
 
-  if takes(here, kept, packet) { return :deliver }
+  if takes_at_once(here, packet) { return :deliver }
+  if walk_at(here, packet) is some(walk) and not kept.is_empty() {
+    return continue_walk(here, kept, packet, walk)
+  }
+
   if packet.hops_left == 0 { return :drop(:out_of_hops) }
   if kept.is_empty() { return :drop(:no_neighbors) }
 
-  spent = after_hop(packet)
-  if walk_at(here, packet) is some(walk) {
-    best = nearer(here, walk.best, packet.target)
-    return continue_walk(here, kept, spent, Walk { ..walk, best })
-  }
-
   // The boundary to follow is the one around the gap that lies toward the target.
-  to = next_link(here, kept, after: packet.target)
-  lap = Lap.new(Link { from: here, to }, spent.hops_left)
-  entered_at = geometry.start_of_line
-  walk = Walk { stuck_at: here, came_from: here, entered_at, lap, best: here }
-  :forward(to, Packet { ..spent, walk })
+  spent = after_hop(packet)
+  lap = new_lap(here, kept, after: packet.target, spent.hops_left)
+  start_lap(spent, Walk { stuck_at: here, came_from: here, lap, best: here })
 }
 
 fn after_hop(packet: Packet) -> Packet {
@@ -128,24 +125,17 @@ fn after_hop(packet: Packet) -> Packet {
   Packet { target: packet.target, aim: packet.aim, hops_left: packet.hops_left - 1 }
 }
 
-// Whether the radio takes the packet, for which it needs no hop.
-fn takes(here: Point, kept: [Point], packet: Packet) -> Bool {
-  if packet.aim.is_met(here, packet.target) { return true }
-  walk = walk_led_by(here, packet) else return false
-  if walk.is_second_round { return true }
-  if here != walk.lap.first_link.from or kept.is_empty() { return false }
-  if is_closer(here, walk.line_start(), packet.target) { return false }
-
-  next_link(here, kept, after: walk.came_from) == walk.lap.first_link.to
-    and next_gap(here, kept, packet.target, walk) is none
-    and not has_new_beginning(here, kept, packet.target, walk)
+// Whether the radio takes the packet without a look at its links. That needs no hop.
+fn takes_at_once(here: Point, packet: Packet) -> Bool {
+  packet.aim.is_met(here, packet.target)
+    or (leads_walk(here, packet) and packet.walk?.is_second_round == true)
 }
 
-// The walk of a packet for the nearest radio, if it goes on here and this radio is its best.
-fn walk_led_by(here: Point, packet: Packet) -> Walk? {
-  if packet.aim is not :nearest { return none }
-  walk = try walk_at(here, packet)
-  if nearer(here, walk.best, packet.target) == here { walk } else { none }
+// Whether a packet for the nearest radio is still on a walk here, and this radio is its best.
+fn leads_walk(here: Point, packet: Packet) -> Bool {
+  packet.aim is :nearest
+    and walk_at(here, packet) is some(walk)
+    and nearer(here, walk.best, packet.target) == here
 }
 
 // If this is false, the decision is the same whatever neighbors the radio knows.
@@ -154,7 +144,8 @@ pub fn needs_table(here: Point, packet: Packet) -> Bool {
   claim result
     == (not has_arrived(here, packet) and (packet.hops_left > 0 or is_best(here, packet)))
 
-  not takes(here, [], packet) and (packet.hops_left > 0 or walk_led_by(here, packet) is not none)
+  // Even with no hops left, a walk's best radio may find the boundary walked, and take the packet.
+  not takes_at_once(here, packet) and (packet.hops_left > 0 or leads_walk(here, packet))
 }
 
 // A packet is free unless it's on a walk, and no closer than where it got stuck.
@@ -205,18 +196,30 @@ pub fn rank(radio: Point, target: Point) -> (Int, Int, Int) {
 // A way into a gap, which lies just counterclockwise of the direction `toward`.
 data Entrance { toward: Point, at: Crossing }
 
-// Passes the packet along a link that becomes the walk's first, and counts links afresh.
-fn start_lap(link: Link, packet: Packet, walk: Walk) -> Decision {
-  lap = Lap.new(link, packet.hops_left)
-  :forward(link.to, Packet { ..packet, walk: Walk { ..walk, came_from: link.from, lap } })
-}
+// What a walk calls for at a radio, whatever the packet's aim and however many hops it has left.
+type Step =
+  | go_on(Link)
+  | change_boundary(Entrance)
+  | become_stand_in  // The walk starts again here, or this radio takes over from its stand-in.
+  | boundary_walked
+  | circling
 
-// Makes this radio the stand-in, which picks its link as if the packet had got stuck here.
-fn start_from(here: Point, kept: [Point], packet: Packet, walk: Walk) -> Decision {
+// The rules of a walk, of which the first that applies wins.
+fn next_step(here: Point, kept: [Point], target: Point, walk: Walk) -> Step {
   proved require not kept.is_empty()
 
-  first_link = Link { from: here, to: next_link(here, kept, after: packet.target) }
-  start_lap(first_link, packet, Walk { ..walk, stand_in: here, entered_at: geometry.start_of_line })
+  // This can only be closer than a stand-in, or the walk would have ended.
+  if is_closer(here, walk.line_start(), target) { return :become_stand_in }
+  if next_gap(here, kept, target, walk) is some(entrance) { return :change_boundary(entrance) }
+
+  link = Link { from: here, to: next_link(here, kept, after: walk.came_from) }
+  if link == walk.lap.first_link {
+    if has_new_beginning(here, kept, target, walk) { :become_stand_in } else { :boundary_walked }
+  } else if link == walk.lap.checkpoint {
+    if walk.stand_in is none { :become_stand_in } else { :circling }
+  } else {
+    :go_on(link)
+  }
 }
 
 // Whether a walk that's back at its first link is still on the boundary where it got stuck, but
@@ -229,42 +232,50 @@ fn has_new_beginning(here: Point, kept: [Point], target: Point, walk: Walk) -> B
     and next_link(here, kept, after: target) != walk.lap.first_link.to
 }
 
-fn continue_walk(here: Point, kept: [Point], packet: Packet, walk: Walk) -> Decision {
+// Carries out the walk's next step.
+fn continue_walk(here: Point, kept: [Point], packet: Packet, was: Walk) -> Decision {
   proved require not kept.is_empty()
 
-  // This can only be closer than a stand-in, or the walk would have ended.
-  if is_closer(here, walk.line_start(), packet.target) {
-    return start_from(here, kept, packet, walk)
-  }
+  step = next_step(here, kept, packet.target, was)
+  if step is :boundary_walked and leads_walk(here, packet) { return :deliver }
+  if packet.hops_left == 0 { return :drop(:out_of_hops) }
 
-  if next_gap(here, kept, packet.target, walk) is some(entrance) {
-    first_link = Link { from: here, to: next_link(here, kept, after: entrance.toward) }
-    return start_lap(first_link, packet, Walk { ..walk, entered_at: entrance.at })
-  }
-
-  to = next_link(here, kept, after: walk.came_from)
-  link = Link { from: here, to }
-  if link == walk.lap.first_link {
-    if has_new_beginning(here, kept, packet.target, walk) {
-      return start_from(here, kept, packet, walk)
+  spent = after_hop(packet)
+  walk = Walk { ..was, came_from: here, best: nearer(here, was.best, packet.target) }
+  match step {
+    :go_on(link) => {
+      lap = was.lap.extended(link, spent.hops_left)
+      :forward(link.to, Packet { ..spent, walk: Walk { ..walk, lap } })
     }
-
-    if packet.aim is not :nearest or walk.is_second_round { return :drop(:no_way_closer) }
-
-    // The best radio would have taken the packet, so it's somewhere back along the walk.
-    return start_lap(link, packet, Walk { ..walk, is_second_round: true })
-  }
-
-  if link == walk.lap.checkpoint {
-    return if walk.stand_in is none {
-      start_from(here, kept, packet, walk)
-    } else {
-      :drop(:circling)
+    :change_boundary(entrance) => {
+      lap = new_lap(here, kept, after: entrance.toward, spent.hops_left)
+      start_lap(spent, Walk { ..walk, lap, entered_at: entrance.at })
     }
+    :become_stand_in => {
+      // A stand-in picks its link as if the packet had got stuck there.
+      lap = new_lap(here, kept, after: packet.target, spent.hops_left)
+      start_lap(spent, Walk { ..walk, lap, entered_at: geometry.start_of_line, stand_in: here })
+    }
+    :boundary_walked if packet.aim is :nearest and not was.is_second_round => {
+      // The best radio is somewhere back along the walk, so the packet goes around again.
+      lap = new_lap(here, kept, after: was.came_from, spent.hops_left)
+      start_lap(spent, Walk { ..walk, lap, is_second_round: true })
+    }
+    :boundary_walked => :drop(:no_way_closer)
+    :circling => :drop(:circling)
   }
+}
 
-  lap = walk.lap.extended(link, packet.hops_left)
-  :forward(to, Packet { ..packet, walk: Walk { ..walk, came_from: here, lap } })
+// Every lap begins on the first turn from some direction, and counts its links afresh.
+fn new_lap(here: Point, kept: [Point], after: Point, hops_left: Size) -> Lap {
+  proved require not kept.is_empty()
+
+  Lap.new(Link { from: here, to: next_link(here, kept, after) }, hops_left)
+}
+
+// Passes the packet along the first link of its walk's lap.
+fn start_lap(packet: Packet, walk: Walk) -> Decision {
+  :forward(walk.lap.first_link.to, Packet { ..packet, walk })
 }
 
 // If the line to the target leaves the current gap through one of this radio's links, the walk
