@@ -1,16 +1,15 @@
-// One radio. All that it stores is a table of the neighbors whose beacons it has heard lately.
+// One radio. It has a table of the neighbors whose beacons it has heard lately, and that's all
+// that its decisions go by. To save time, it also remembers which links that table has it keep.
+//
+// Its rules are here, and the shortcuts that make them quick among many neighbors are in a part.
+part shortcuts
+
 import ./forwarding { Decision, Packet }
 import ./geometry { Point, is_closer }
 import ./links
-import ./tries
 
 // A neighbor is forgotten once this many of its beacons in a row have been missed.
 pub const patience = 3
-
-// Getting ready for a long run of unanswered tries costs about this many passes over a table. A
-// decision takes a few, and one more for each kept link.
-const passes_to_prepare = 128
-const passes_to_decide = 4
 
 // Beacons go out in rounds, which are numbered from 0.
 pub type Round = Int where it >= 0
@@ -123,7 +122,7 @@ pub fn Radio.handle(edit self, packet: Packet, answers: fn(Point) -> Bool) -> Ha
     if (old self).knows(other) and answers(other) { result.considers(other, @position, packet) }
   }
 
-  var silent = List<Point>(), passes = 0
+  var silent = List<Point>(), tries = Tries {}
   loop {
     decreases @last_heard.size
     invariant @has_lost_just(silent, old self)
@@ -133,20 +132,9 @@ pub fn Radio.handle(edit self, packet: Packet, answers: fn(Point) -> Bool) -> Ha
     :forward(to, _) = decision else return Handling { decision, silent }
     if answers(to) { return Handling { decision, silent } }
 
-    passes += passes_to_decide + (@kept?.size else 0)
-    @forget(to)
-    silent.push(to)
-    if passes >= passes_to_prepare {
-      passes = 0
-      spec size = @last_heard.size
-      for other in tries.unanswered(@position, @neighbors(), packet, answers) {
-        invariant @has_lost_just(silent, old self) and @last_heard.size <= size
-        invariant every tried in silent { not answers(tried) }
-
-        @forget(other)
-        silent.push(other)
-      }
-    }
+    lost = tries.unanswered_from(to, self, packet, answers)
+    @forget(lost)
+    silent.extend(lost)
   }
 }
 
@@ -156,27 +144,14 @@ spec fn Radio.has_lost_just(self, lost: [Point], before: Radio) -> Bool {
   }
 }
 
-// Packets that walk through a radio share one look at its table.
-fn Radio.decide(edit self, packet: Packet) -> Decision {
-  proved require packet.walk?.came_from != @position
-  claim identical(self, Radio { ..old self, kept: @kept })
-  claim result == forwarding.decide(@position, @neighbors(), packet)
-  claim if result is :drop(:no_neighbors) {
-    every other: Point { not @knows(other) }
+fn Radio.forget(edit self, lost: [Point]) {
+  claim @position == old @position
+  claim every other: Point {
+    @knows(other) == ((old self).knows(other) and not lost.has(other))
   }
 
-  if forwarding.walk_at(@position, packet) is none
-      and forwarding.hop_closer(@position, @neighbors(), packet) is some(decision) {
-    return decision
-  }
+  claim if any other in lost { (old self).knows(other) } { @last_heard.size < old @last_heard.size }
 
-  kept = @kept.take() else links.kept(@position, @neighbors())
-  decision = forwarding.decide_by_links(@position, kept, packet)
-  @kept = kept
-  decision
-}
-
-fn Radio.forget(edit self, neighbor: Point) {
   @kept = none
-  _ = @last_heard.swap_remove(neighbor)
+  for other in lost { _ = @last_heard.swap_remove(other) }
 }
