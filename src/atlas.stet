@@ -4,28 +4,27 @@ import ./coverage { is_in_range }
 import ./faults { Faults }
 import ./geometry { Point }
 import ./islands { Islands }
-import ./regions { Region }
-import ./scenario { Positive }
+import ./regions { LeafSize, Region }
 
 pub type Atlas {
   faults: read Faults,
-  map: Region,
+  map: Region,                  // Radios that are down are absent.
   changes: List<(Int, Point)>,  // When each crash starts or ends, in the order of time.
   changes_made: Size = 0,
 }
 
 // There has to be a radio. They're all shown as working until the atlas is turned to a tick.
-pub fn Atlas.new(radios: [Point], faults: Faults, few: Positive = 64) -> Atlas {
+pub fn Atlas.new(radios: [Point], faults: Faults, leaf_size: LeafSize = 64) -> Atlas {
   var changes = faults.changes()
   changes.sort_by_int(change => change.0)
-  Atlas { faults, map: Region(radios, few), changes }
+  Atlas { faults, map: Region(radios, leaf_size), changes }
 }
 
 // This costs a little for each crash or restart between the last tick and this one.
 pub fn Atlas.turn_to(edit self, now: Int) {
   due = @changes.partition_point(change => change.0 <= now)
   for (_, radio) in @changes[min(@changes_made, due)..max(@changes_made, due)] {
-    @map.mark(radio, @faults.is_up(radio, now))
+    @map.set_present(radio, @faults.is_up(radio, now))
   }
 
   @changes_made = due
@@ -68,7 +67,7 @@ fn has_entry(region: Region, islands: Islands, approach: Approach) -> Bool {
   is_one_island = is_in_range(region.bounds.low, region.bounds.high, islands.range)
   if is_one_island and islands.island_of(sample) != approach.island { return false }
 
-  region.halves.any(half => has_entry(half, islands, approach)) or region.working.any(radio => {
+  region.halves.any(half => has_entry(half, islands, approach)) or region.present.any(radio => {
     approach.is_inside(radio)
       and not approach.is_inside(radio, margin: islands.range)
       and islands.island_of(radio) == approach.island

@@ -20,7 +20,7 @@ test "finds what a look at every radio finds, at ticks in any order" (seed: u32,
   })
 
   faults = Faults(crashes, [])
-  var atlas = Atlas(radios, faults, few: rng.between(1, 6))
+  var atlas = Atlas(radios, faults, leaf_size: rng.between(1, 6))
   for _ in 0..50 {
     (now, place) = (rng.below(20), at(rng.between(-8, 8) * scale, rng.between(-8, 8) * scale))
     up = radios.filter(radio => faults.is_up(radio, now))
@@ -33,7 +33,7 @@ test "finds what a look at every radio finds, at ticks in any order" (seed: u32,
 test "radios at ever smaller gaps, which nest the regions deepest" {
   radios = List.filled_by(60, i => if i < 30 { at(-(1 << i), 0) } else { at(0, 1 << (i - 30)) })
   faults = Faults([], [])
-  atlas = Atlas(radios, faults, few: 1)
+  atlas = Atlas(radios, faults, leaf_size: 1)
   for radio in radios { expect atlas.nearest(radio, radios[0]) == radio }
   expect atlas.nearest(at(0, 0), radios[59]) == at(-1, 0)
 }
@@ -51,7 +51,7 @@ test "a chain into a circle is found just when a plain search finds one" (
   range = rng.between(2, 7) * scale
   faults = Faults(rng.sample(radios, 15).map(radio => Crash { radio, span: Span { from: 0 } }), [])
   up = radios.filter(radio => faults.is_up(radio, 0))
-  var atlas = Atlas(radios, faults, few: rng.between(1, 6)), islands = Islands(range)
+  var atlas = Atlas(radios, faults, leaf_size: rng.between(1, 6)), islands = Islands(range)
   atlas.turn_to(0)
   for radio in up { islands.add(radio) }
 

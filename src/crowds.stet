@@ -4,9 +4,12 @@ import ./fronts { Front }
 import ./geometry { Point }
 import ./scenario { Positive }
 
-// Putting a radio in a front costs about as much as this many looks at it. So fronts are only for
-// a crowd that's larger than this, and has been searched in vain this often.
-const few = 100
+// A crowd of this size or less is always searched radio by radio.
+const small_crowd_size = 100
+
+// Putting a radio in a front costs about as much as this many looks at it. So a larger crowd only
+// gets fronts once it has been searched in vain this often.
+const searches_before_fronts = 100
 
 pub type Side = east | west | north | south
 
@@ -29,9 +32,10 @@ pub fn Crowd.pop(edit self) {
 // Whether a radio is in range of a place that's beyond this side of the square. The range has to be
 // the same each time.
 pub fn Crowd.reaches(edit self, place: Point, side: Side, range: Positive) -> Bool {
-  if @radios.size <= few or @searches_in_vain < few {
+  is_small = @radios.size <= small_crowd_size
+  if is_small or @searches_in_vain < searches_before_fronts {
     is_reached = @radios.any(radio => is_in_range(radio, place, range))
-    if not is_reached and @radios.size > few { @searches_in_vain += 1 }
+    if not is_reached and not is_small { @searches_in_vain += 1 }
     return is_reached
   }
 

@@ -9,9 +9,11 @@ import ./geometry { Point, dot, is_closer }
 import ./links
 import ./regions { Region }
 
+const neighbors_per_leaf = 16
+
 pub type Thinning {
   here: Point,
-  neighbors: Region,  // Those that aren't forgotten count as working.
+  neighbors: Region,  // Those that it has forgotten are absent.
   pub readonly kept: List<Point> = [],
   blocked_by: Map<Point, List<Point>> = Map(),
   pub readonly table: ProofOnly<List<Point>>,  // The neighbors that it began with.
@@ -27,7 +29,7 @@ pub fn Thinning.new(here: Point, neighbors: [Point]) -> Thinning {
 
   var thinning = Thinning {
     here,
-    neighbors: Region(neighbors, few: 16),
+    neighbors: Region(neighbors, neighbors_per_leaf),
     table: proof_only(neighbors),
   }
 
@@ -38,7 +40,7 @@ pub fn Thinning.new(here: Point, neighbors: [Point]) -> Thinning {
 // The neighbor has to be one to which a link is kept.
 pub fn Thinning.forget(edit self, neighbor: Point) {
   @kept.retain(end => end != neighbor)
-  @neighbors.mark(neighbor, is_up: false)
+  @neighbors.set_present(neighbor, is_present: false)
   for end in @blocked_by.swap_remove(neighbor) else [] { @file(end) }
 }
 
@@ -56,7 +58,7 @@ fn Thinning.file(edit self, end: Point) {
 fn find_witness(region: Region, here: Point, end: Point) -> Point? {
   if region.sample is none or not may_block(region.bounds, here, end) { return none }
   [low, high] = region.halves
-    else return region.working.first_where(witness => links.blocks(witness, here, end))
+    else return region.present.first_where(witness => links.blocks(witness, here, end))
 
   if is_closer(low.bounds.farthest_point(here), high.bounds.farthest_point(here), here) {
     find_witness(high, here, end) else find_witness(low, here, end)
