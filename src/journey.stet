@@ -6,7 +6,10 @@ import ./radio { Handling }
 import ./scenario { Send }
 
 // The packet is passed on at tick `at`. stuck_at is set if the hop is part of a boundary walk.
-pub data Hop { to: Point, at: Int, stuck_at: Point?, changes_gap: Bool, starts_again: Bool }
+pub data Hop { to: Point, at: Int, stuck_at: Point?, event: WalkEvent? }
+
+// What the report says of a hop on a walk, apart from where it led.
+pub type WalkEvent = started_again | changed_boundary
 
 // A neighbor that didn't answer when a radio tried to pass it the packet.
 pub data Silence { sender: Point, neighbor: Point, at: Int }
@@ -29,18 +32,18 @@ pub type Journey {
   claim @hops.size + @packet.hops_left == @hop_limit
   claim @packet.target == @send.target and @packet.aim == @send.aim
   claim @packet.walk?.stuck_at == @hops.last()?.stuck_at
-  claim if @packet.walk is some(walk) { walk.came_from != @hops.last()?.to }
+  claim if @packet.walk is some(walk) { walk.came_from != @holder() }
 
   // A hop takes one tick, and the only other time that passes is in the recorded waits.
   claim @tick >= @send.at
   claim @tick == @send.at + @hops.size + @waits.sum(wait => wait.until - wait.from)
-  claim every i, hop in @hops { is_on_time(@send, @hops, @waits, i, hop.at) }
-  claim is_on_time(@send, @hops, @waits, @hops.size, @tick)
+  claim every i, hop in @hops { @is_on_time(i, hop.at) }
+  claim @is_on_time(@hops.size, @tick)
 
   // A packet leaves a walk only at a point strictly closer than where it got stuck.
   claim every i in 1..@hops.size {
     if @hops[i - 1].stuck_at is some(stuck_at) and @hops[i].stuck_at != stuck_at {
-      is_closer(@hops[i - 1].to, stuck_at, @send.target)
+      is_closer(@holder_after(i), stuck_at, @send.target)
     }
   }
 
@@ -48,18 +51,22 @@ pub type Journey {
   // closer than those before it.
   claim every i, hop in @hops {
     every j in 0..i {
-      if hop.starts_again and @hops[j].starts_again { hop.stuck_at != @hops[j].stuck_at }
+      if hop.event == :started_again and @hops[j].event == :started_again {
+        hop.stuck_at != @hops[j].stuck_at
+      }
     }
   }
 
+  // This keeps the claim above true at the next hop. A walk that has started again is either over
+  // for good, because the packet has got closer, or has a stand-in and so can't start again.
   claim every hop in @hops {
-    if hop.starts_again {
+    if hop.event == :started_again {
       hop.stuck_at is some(stuck_at)
         and if @packet.walk is some(walk) {
           is_closer(walk.stuck_at, stuck_at, @send.target)
             or (walk.stuck_at == stuck_at and walk.stand_in is not none)
         } else {
-          is_closer(@hops.last()?.to else @send.source, stuck_at, @send.target)
+          is_closer(@holder(), stuck_at, @send.target)
         }
     }
   }
@@ -67,7 +74,7 @@ pub type Journey {
   // Outside a walk every hop gets closer, and a walk starts at the radio where it says it got
   // stuck.
   claim every i, hop in @hops {
-    from = @hops.get(i - 1)?.to else @send.source
+    from = @holder_after(i)
     if hop.stuck_at is some(stuck_at) {
       stuck_at == from or stuck_at == @hops.get(i - 1)?.stuck_at
     } else {
@@ -76,9 +83,7 @@ pub type Journey {
   }
 
   // No radio that should have taken the packet has passed it on.
-  claim every i in 0..@hops.size {
-    not @send.aim.is_met(@hops.get(i - 1)?.to else @send.source, @send.target)
-  }
+  claim every i in 0..@hops.size { not @send.aim.is_met(@holder_after(i), @send.target) }
 
   // A walk's best radio is as near as where it got stuck, and beats all that have passed the packet
   // on. Outside a walk, the holder does.
@@ -88,52 +93,52 @@ pub type Journey {
   }
 
   claim every i in 0..@hops.size {
-    best = @packet.walk?.best else @hops.last()?.to else @send.source
-    earlier = @hops.get(i - 1)?.to else @send.source
+    best = @packet.walk?.best else @holder()
+    earlier = @holder_after(i)
     is_preferred(best, earlier, @send.target)
       and (@packet.walk is not none or is_closer(best, earlier, @send.target))
   }
 
   // The links that a walk watches for are ones that it has really taken.
   claim if @packet.walk is some(walk) {
-    has_walked(@send.source, @hops, walk.stuck_at, walk.lap.first_link)
-      and has_walked(@send.source, @hops, walk.stuck_at, walk.lap.checkpoint)
+    @has_walked(walk.stuck_at, walk.lap.first_link)
+      and @has_walked(walk.stuck_at, walk.lap.checkpoint)
   }
 
-// The tick at which a radio gets the packet, after this many hops.
-spec fn arrival(send: Send, hops: [Hop], count: Int) -> Int {
-  if hops.get(count - 1) is some(hop) { hop.at + 1 } else { send.at }
+// The radio that has the packet.
+pub fn Journey.holder(self) -> Point {
+  claim result == @holder_after(@hops.size)
+
+  @hops.last()?.to else @send.source
+}
+
+// The radio that had the packet after this many hops.
+pub spec fn Journey.holder_after(self, hops: Int) -> Point {
+  @hops.get(hops - 1)?.to else @send.source
+}
+
+// The tick at which that radio got it.
+spec fn Journey.arrival(self, hops: Int) -> Int {
+  if @hops.get(hops - 1) is some(hop) { hop.at + 1 } else { @send.at }
 }
 
 // That radio deals with the packet as it gets it, or at the end of a wait that began there and
 // then.
-spec fn is_on_time(send: Send, hops: [Hop], waits: [Wait], count: Int, tick: Int) -> Bool {
-  tick == arrival(send, hops, count) or any wait in waits {
-    wait.radio == (hops.get(count - 1)?.to else send.source)
-      and wait.from == arrival(send, hops, count)
-      and wait.until == tick
+spec fn Journey.is_on_time(self, hops: Int, tick: Int) -> Bool {
+  tick == @arrival(hops) or any wait in @waits {
+    wait.radio == @holder_after(hops) and wait.from == @arrival(hops) and wait.until == tick
   }
 }
 
-spec fn has_walked(source: Point, hops: [Hop], stuck_at: Point, link: Link) -> Bool {
-  any i, hop in hops {
-    hop.stuck_at == stuck_at
-      and hop.to == link.to
-      and (hops.get(i - 1)?.to else source) == link.from
+spec fn Journey.has_walked(self, stuck_at: Point, link: Link) -> Bool {
+  any i, hop in @hops {
+    hop.stuck_at == stuck_at and hop.to == link.to and @holder_after(i) == link.from
   }
 }
 
 pub fn Journey.new(number: Int, send: Send, hop_limit: Size) -> Journey {
   packet = Packet { target: send.target, aim: send.aim, hops_left: hop_limit }
   Journey { number, send, hop_limit, packet, tick: send.at }
-}
-
-// The radio that has the packet.
-pub fn Journey.holder(self) -> Point { @hops.last()?.to else @send.source }
-
-// The radio that had the packet after this many hops.
-pub spec fn Journey.holder_after(self, hops: Int) -> Point {
-  @hops.get(hops - 1)?.to else @send.source
 }
 
 // Whether the holder has already passed the packet on, earlier in the same walk.
@@ -147,7 +152,7 @@ pub spec fn Journey.has_come_back(self) -> Bool {
 pub fn Journey.now(self) -> Int { @tick }
 
 // Whether the holder has waited since it got the packet.
-pub spec fn Journey.has_waited(self) -> Bool { @tick != arrival(@send, @hops, @hops.size) }
+pub spec fn Journey.has_waited(self) -> Bool { @tick != @arrival(@hops.size) }
 
 pub fn Journey.wait(edit self, until: Int) {
   proved require until > @now(), not @has_waited()
@@ -191,15 +196,8 @@ pub fn Journey.record(edit self, handling: Handling) -> Outcome? {
     :deliver => :delivered
     :drop(failure) => :dropped(failure)
     :forward(to, next) => {
-      stuck_at = next.walk?.stuck_at
-      @hops.push(Hop {
-        to,
-        at: @tick,
-        stuck_at,
-        changes_gap: changes_gap(@packet, next),
-        starts_again: starts_again(@packet, next),
-      })
-
+      event = walk_event(@packet, next)
+      @hops.push(Hop { to, at: @tick, stuck_at: next.walk?.stuck_at, event })
       @packet = next
       @tick += 1
       none
@@ -207,14 +205,11 @@ pub fn Journey.record(edit self, handling: Handling) -> Outcome? {
   }
 }
 
-fn starts_again(before: Packet, after: Packet) -> Bool {
-  before.walk?.stand_in is none and after.walk?.stand_in is not none
-}
-
-fn changes_gap(before: Packet, after: Packet) -> Bool {
-  before.walk is some(was)
-    and after.walk is some(walk)
-    and walk.stuck_at == was.stuck_at
-    and (walk.entered_at != was.entered_at or walk.stand_in != was.stand_in)
-    and not starts_again(before, after)
+// A walk's first stand-in is where it started again. Any later one counts as a change of boundary.
+fn walk_event(before: Packet, after: Packet) -> WalkEvent? {
+  (was, walk) = (try before.walk, try after.walk)
+  if walk.stuck_at != was.stuck_at { return none }
+  if was.stand_in is none and walk.stand_in is not none { return :started_again }
+  if walk.entered_at != was.entered_at or walk.stand_in != was.stand_in { return :changed_boundary }
+  none
 }

@@ -106,8 +106,12 @@ fn detour(scenario: Scenario, stuck_at: Point, hops: [Hop], target: Point) -> Te
   var out = "stuck at {scenario.name(stuck_at)}, walked {path(scenario, stuck_at, hops)}"
   var here = stuck_at
   for hop in hops {
-    if hop.starts_again { out.add(", started again at {scenario.name(here)}") }
-    if hop.changes_gap { out.add(", changed boundary at {scenario.name(here)}") }
+    match hop.event {
+      some(:started_again) => out.add(", started again at {scenario.name(here)}")
+      some(:changed_boundary) => out.add(", changed boundary at {scenario.name(here)}")
+      none => {}
+    }
+
     here = hop.to
   }
 

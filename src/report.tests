@@ -25,8 +25,9 @@ fn expected_detours(trip: Trip) -> List<Text> {
     while end < trip.hops.size and gaps[end] >= gaps[start] { end += 1 }
     var line = "detour: stuck at {name(stops[start])}, walked {names(stops[start..end + 1])}"
     for index in start..end {
-      if trip.hops[index].starts_again { line += ", started again at {name(stops[index])}" }
-      if trip.hops[index].changes_gap { line += ", changed boundary at {name(stops[index])}" }
+      (event, holder) = (trip.hops[index].event, name(stops[index]))
+      if event == :started_again { line += ", started again at {holder}" }
+      if event == :changed_boundary { line += ", changed boundary at {holder}" }
     }
 
     lines.push(

@@ -24,7 +24,7 @@ test "a walk can change boundary with no beacon lost, if the radio where it got 
   // The first packet makes U forget S, just before U deals with the second.
   endings = run(script.parse("{fence}\ncrash S from 1\nsend U to S at 1\nsend S to T at 0"))
   walker = endings.first_where(ending => ending.journey.number == 1) else panic("it ends")
-  expect walker.journey.hops.map(hop => hop.changes_gap) == [false, true, false]
+  expect walker.journey.hops.map(hop => hop.event) == [none, :changed_boundary, none]
   expect walker.outcome == :delivered
 }
 
@@ -89,11 +89,13 @@ test "matches the model on maps that have every outcome, and repeated changes of
 
   outcomes = Failure.all.map(failure => Outcome.dropped(failure)) + [:delivered, :holder_down]
   for outcome in outcomes { expect seen.any(trip => trip.outcome == outcome) }
-  expect seen.any(trip => trip.hops.count(hop => hop.changes_gap) >= 2)
+  expect seen.any(trip => trip.hops.count(hop => hop.event == :changed_boundary) >= 2)
   expect seen.any(trip => trip.silences.size >= 2)
-  expect seen.any(trip => trip.hops.count(hop => hop.starts_again) >= 2)
+  expect seen.any(trip => trip.hops.count(hop => hop.event == :started_again) >= 2)
   expect seen.any(trip => {
-    trip.hops.any(hop => hop.starts_again and trip.silences.any(silence => silence.at == hop.at))
+    trip.hops.any(
+      hop => hop.event == :started_again and trip.silences.any(silence => silence.at == hop.at)
+    )
   })
 }
 
@@ -110,7 +112,9 @@ test "matches the model on maps where packets for the nearest radio have every o
 
   outcomes = Failure.all.map(failure => Outcome.dropped(failure)) + [:delivered, :holder_down]
   for outcome in outcomes { expect seen.any(trip => trip.outcome == outcome) }
-  expect seen.any(trip => trip.outcome == :delivered and trip.hops.any(hop => hop.changes_gap))
+  expect seen.any(
+    trip => trip.outcome == :delivered and trip.hops.any(hop => hop.event == :changed_boundary)
+  )
 }
 
 test "matches the model on maps where packets wait, and then have every outcome" {

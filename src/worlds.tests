@@ -4,7 +4,7 @@ import graph
 import random { Rng }
 import ./aims { Aim }
 import ./geometry { Point }
-import ./journey { Hop, Outcome, Silence, Wait }
+import ./journey { Hop, Outcome, Silence, Wait, WalkEvent }
 import ./maps { at, grid, in_range, squared_gap }
 import ./model { Detour }
 import ./scenario { Send }
@@ -142,9 +142,15 @@ fn World.step(
       :keep => return :delivered
       :give_up(failure) => return :dropped(failure)
       :pass(to, next) if @is_up(to, now) => {
-        changes_gap = (next?.changes else 0) > (detour?.changes else 0)
-        starts_again = next?.stand_ins == [here] and detour?.stand_ins == []
-        trip.hops.push(Hop { to, at: now, stuck_at: next?.stuck_at, changes_gap, starts_again })
+        event: WalkEvent? = if next?.stand_ins == [here] and detour?.stand_ins == [] {
+          :started_again
+        } else if (next?.changes else 0) > (detour?.changes else 0) {
+          :changed_boundary
+        } else {
+          none
+        }
+
+        trip.hops.push(Hop { to, at: now, stuck_at: next?.stuck_at, event })
         detour = next
         return none
       }
