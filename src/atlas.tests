@@ -1,7 +1,7 @@
 import graph
 import random
 import ./faults { Crash }
-import ./maps { at, in_range, squared_gap }
+import ./maps { at, in_range, squared_distance }
 import ./model
 import ./schedule { Span }
 
@@ -30,7 +30,7 @@ test "finds what a look at every radio finds, at ticks in any order" (seed: u32,
   }
 }
 
-test "radios at ever smaller gaps, which nest the regions deepest" {
+test "radios ever closer together, which nest the regions deepest" {
   radios = List.filled_by(60, i => if i < 30 { at(-(1 << i), 0) } else { at(0, 1 << (i - 30)) })
   faults = Faults([], [])
   atlas = Atlas(radios, faults, leaf_size: 1)
@@ -61,7 +61,7 @@ test "a chain into a circle is found just when a plain search finds one" (
     for steps in 0..50 {
       distance = steps * scale
       expect atlas.leads_inside(islands, from, place, distance)
-        == reached.any(radio => squared_gap(radio, place) <= distance * distance)
+        == reached.any(radio => squared_distance(radio, place) <= distance * distance)
     }
 
     expect atlas.leads_inside(islands, from, place, Int.max_value())

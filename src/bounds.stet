@@ -29,7 +29,7 @@ pub fn Bounds.farthest_point(self, place: Point) -> Point {
 }
 
 // How far apart they are in x or in y, whichever is more. It's at most 0 if they overlap.
-pub fn Bounds.gap(self, other: Bounds) -> Int {
+pub fn Bounds.separation(self, other: Bounds) -> Int {
   across = max(@low.x, other.low.x) - min(@high.x, other.high.x)
   max(across, max(@low.y, other.low.y) - min(@high.y, other.high.y))
 }

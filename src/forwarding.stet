@@ -15,7 +15,7 @@ pub data Packet { target: Point, aim: Aim = :exact, hops_left: Size, walk: Walk?
 pub data Walk {
   stuck_at: Point,
   came_from: Point,
-  // Where the line from line_start() to the target enters the current gap.
+  // Where the line from line_start() to the target comes in through the present boundary.
   entered_at: Crossing = geometry.start_of_line,
   lap: Lap,
   best: Point,  // The nearest radio that has passed the packet on in this walk.
@@ -29,8 +29,8 @@ pub fn Walk.line_start(self) -> Point { @stand_in else @stuck_at }
 pub type Failure =
   | out_of_hops
   | no_neighbors
-  | no_way_closer  // The walk went all the way around its boundary.
-  | circling       // The walk fell into a loop that its first link isn't on.
+  | boundary_walked  // The walk went all the way around its boundary.
+  | circling         // The walk fell into a loop that its first link isn't on.
 
 pub type Decision = deliver | forward(to: Point, Packet) | drop(Failure)
 
@@ -41,7 +41,7 @@ pub fn decide(here: Point, neighbors: [Point], packet: Packet) -> Decision {
   claim (result is :drop(:out_of_hops)) == (result is not :deliver and packet.hops_left == 0)
   claim (result is :drop(:no_neighbors))
     == (result is not :deliver and packet.hops_left > 0 and neighbors.is_empty())
-  claim if result is :drop(:no_way_closer | :circling) { not is_free(here, packet) }
+  claim if result is :drop(:boundary_walked | :circling) { not is_free(here, packet) }
   claim if result is :forward(to, next) {
     neighbors.has(to) and is_fair_hop(here, packet, to, next)
   }
@@ -193,7 +193,7 @@ pub fn rank(radio: Point, target: Point) -> (Int, Int, Int) {
   (squared_distance(radio, target), radio.x, radio.y)
 }
 
-// A way into a gap, which lies just counterclockwise of the direction `toward`.
+// A way onto another boundary, which begins just counterclockwise of the direction `toward`.
 data Entrance { toward: Point, at: Crossing }
 
 // What a walk calls for at a radio, whatever the packet's aim and however many hops it has left.
@@ -210,7 +210,7 @@ fn next_step(here: Point, kept: [Point], target: Point, walk: Walk) -> Step {
 
   // This can only be closer than a stand-in, or the walk would have ended.
   if is_closer(here, walk.line_start(), target) { return :become_stand_in }
-  if next_gap(here, kept, target, walk) is some(entrance) { return :change_boundary(entrance) }
+  if next_boundary(here, kept, target, walk) is some(entrance) { return :change_boundary(entrance) }
 
   link = Link { from: here, to: next_link(here, kept, after: walk.came_from) }
   if link == walk.lap.first_link {
@@ -261,7 +261,7 @@ fn continue_walk(here: Point, kept: [Point], packet: Packet, was: Walk) -> Decis
       lap = new_lap(here, kept, after: was.came_from, spent.hops_left)
       start_lap(spent, Walk { ..walk, lap, is_second_round: true })
     }
-    :boundary_walked => :drop(:no_way_closer)
+    :boundary_walked => :drop(:boundary_walked)
     :circling => :drop(:circling)
   }
 }
@@ -278,11 +278,11 @@ fn start_lap(packet: Packet, walk: Walk) -> Decision {
   :forward(walk.lap.first_link.to, Packet { ..packet, walk })
 }
 
-// If the line to the target leaves the current gap through one of this radio's links, the walk
-// moves to the gap on the other side. A link to a closer radio doesn't count, since following it
-// ends the walk or finds a new stand-in. That leaves only links that were kept because this radio
-// doesn't know the one at the line's start.
-fn next_gap(here: Point, kept: [Point], target: Point, walk: Walk) -> Entrance? {
+// If the line to the target crosses one of this radio's links, the walk moves to the boundary on
+// that link's other side. A link to a closer radio doesn't count, since following it ends the walk
+// or finds a new stand-in. That leaves only links that were kept because this radio doesn't know
+// the one at the line's start.
+fn next_boundary(here: Point, kept: [Point], target: Point, walk: Walk) -> Entrance? {
   claim is_farthest_exit(result, here, kept, target, walk)
 
   var farthest: Entrance? = none

@@ -1,6 +1,6 @@
 import graph
 import random
-import ./maps { at, grid, in_range, squared_gap }
+import ./maps { at, grid, in_range }
 import ./model
 
 const packet = Packet { target: at(10, 0), hops_left: 5 }
@@ -80,27 +80,27 @@ test "a point that's exactly as close doesn't end a walk" {
 test "a walk gives up after one lap" {
   radios = [at(0, 0), at(0, 1), at(-1, 1), at(-1, 0)]
   expect carry(at(0, 0), at(9, 0), here => in_range(radios, here, 1))
-    == Trip { path: radios + [at(0, 0)], failure: :no_way_closer }
+    == Trip { path: radios + [at(0, 0)], failure: :boundary_walked }
 }
 
 // Nobody has heard the radio at (0, 0), so the four around it keep a fence of links that shuts it
 // in.
 const fence: List<Point> = [at(1, 7), at(1, -7), at(-9, -7), at(-9, 7)]
 
-test "a walk moves to the next gap where a link crosses the line to the target" {
+test "a walk moves to the next boundary where a link crosses the line to the target" {
   heard = fence + [at(8, 7), at(10, 0)]
   expect carry(at(0, 0), at(10, 0), here => {
     if here == at(0, 0) { fence } else { in_range(heard, here, 196) }
   }) == Trip { path: [at(0, 0), at(1, 7), at(8, 7), at(10, 0)] }
 }
 
-test "a walk doesn't move to the same gap twice" {
+test "a walk doesn't move to the same boundary twice" {
   expect carry(at(0, 0), at(10, 0), here => in_range(fence, here, 196))
-    == Trip { path: [at(0, 0), at(1, 7)] + fence.reversed(), failure: :no_way_closer }
+    == Trip { path: [at(0, 0), at(1, 7)] + fence.reversed(), failure: :boundary_walked }
 }
 
 // A packet for (100, 0) got stuck at (0, 0), and has come from the west to a radio at (20, 61).
-// Returns its next hop, and how far east the line to the target enters the gap that it then
+// Returns its next hop, and how far east the line to the target enters the boundary that it then
 // follows.
 fn step_beside_line(others: [Point]) -> (Point, Int) {
   came_from = at(0, 61)
@@ -128,7 +128,7 @@ test "a walk that can't get back to its first link stops long before the hop lim
   // It starts again the first time that it's back at `near`.
   (near, far) = (at(-1, 0), at(-2, 0))
   expect carry(at(0, 0), at(10, 0), here => in_range([near, far], here, 1))
-    == Trip { path: [at(0, 0), near, far, near, far, near], failure: :no_way_closer }
+    == Trip { path: [at(0, 0), near, far, near, far, near], failure: :boundary_walked }
 }
 
 test "however many neighbors are missing from the tables, a walk ends by itself" (seed: u32) {
@@ -157,12 +157,12 @@ fn check_trips(radios: [Point], squared_range: Int, targets: [Point]) {
       } else if reachable.size == 1 {
         :no_neighbors
       } else {
-        :no_way_closer
+        :boundary_walked
       }
 
       expect trip.failure == expected
-      expect trip.path.map(point => squared_gap(point, target)).min()
-        == reachable.map(point => squared_gap(point, target)).min()
+      expect trip.path.map(point => maps.squared_distance(point, target)).min()
+        == reachable.map(point => maps.squared_distance(point, target)).min()
     }
   }
 }
@@ -208,11 +208,11 @@ fn check_places(radios: [Point], squared_range: Int, places: [Point]) {
       trip = carry(from, place, here => tables[here], :nearest)
       expect trip.failure is none and trip.path.last() == nearest
 
-      gap = squared_gap(nearest, place)
-      enough = if gap == 0 { 0 } else { (gap - 1).isqrt() + 1 }
+      squared = maps.squared_distance(nearest, place)
+      enough = if squared == 0 { 0 } else { (squared - 1).isqrt() + 1 }
       for distance in max(enough - 1, 0)..=enough {
         failure = carry(from, place, here => tables[here], :within(distance)).failure
-        expect failure == if distance == enough { none } else { some(Failure.no_way_closer) }
+        expect failure == if distance == enough { none } else { some(Failure.boundary_walked) }
       }
     }
   }
@@ -236,8 +236,8 @@ test "with true tables the nearest radio is found, around a lake whose shore is 
   scale = if is_huge { 100_000_000 } else { 1 }
   for x in -10..=10 {
     for y in -10..=10 {
-      gap = x * x + y * y
-      if gap >= 25 and rng.chance(if gap == 25 { 0.6 } else { 0.08 }) {
+      squared = x * x + y * y
+      if squared >= 25 and rng.chance(if squared == 25 { 0.6 } else { 0.08 }) {
         radios.push(at(x * scale, y * scale))
       }
     }

@@ -1,5 +1,5 @@
 import random
-import ./maps { at, squared_gap }
+import ./maps { at, squared_distance }
 
 // Each y is tried at the last place that's in range, and just past it. The larger scale stretches
 // the map to the limits of the coordinates.
@@ -28,7 +28,7 @@ test "reaches just the places that some radio does, as radios come and go" (
       for x in [edge else 0, (edge else 0) + 1] {
         place = at(x.clamp(depth - limit, limit), y)
         expect front.reaches(place)
-          == radios.any(radio => squared_gap(radio, place) <= range * range)
+          == radios.any(radio => squared_distance(radio, place) <= range * range)
       }
     }
   }

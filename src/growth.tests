@@ -3,7 +3,7 @@ import math { tau }
 import random
 import tasks
 import ./geometry { Point }
-import ./maps { at, squared_gap }
+import ./maps { at, squared_distance }
 import ./report
 import ./script
 import ./simulation
@@ -179,7 +179,7 @@ test "packets for many places are explained quickly, as radios crash on sparse a
   // The circles hold many radios, and none that A can reach.
   for now in 0..5000 {
     place = at(-1000 - rng.below(10_000), radios[rng.below(radios.size)].y)
-    distance = (squared_gap(place, at(1000, 0)) - 1).isqrt() - rng.below(1500)
+    distance = (squared_distance(place, at(1000, 0)) - 1).isqrt() - rng.below(1500)
     lines.push("send A to {place.x} {place.y} within {distance} at {now}")
     lines.push("send A near {place.x} {place.y} at {now}")
   }

@@ -54,7 +54,7 @@ pub fn Islands.island_of(self, radio: Point) -> Size { @root(@group_in[@cell_of(
 
 // If this is false, the island has no radio in the area.
 pub fn Islands.may_enter(self, island: Size, area: Bounds) -> Bool {
-  @bounds[island].gap(area) <= @range
+  @bounds[island].separation(area) <= @range
 }
 
 // Stands for the present state, for undo_to.

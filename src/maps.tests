@@ -13,8 +13,9 @@ pub fn grid(width: Int, height: Int, mask: Int) -> List<Point> {
   points
 }
 
-pub fn squared_gap(a: Point, b: Point) -> Int { (a.x - b.x).pow(2) + (a.y - b.y).pow(2) }
+// The tests' own, so that a slip in geometry's can't change what they expect.
+pub fn squared_distance(a: Point, b: Point) -> Int { (a.x - b.x).pow(2) + (a.y - b.y).pow(2) }
 
 pub fn in_range(radios: [Point], here: Point, squared_range: Int) -> List<Point> {
-  radios.filter(other => other != here and squared_gap(here, other) <= squared_range)
+  radios.filter(other => other != here and squared_distance(here, other) <= squared_range)
 }

@@ -4,7 +4,7 @@
 import math { tau }
 import ./forwarding { Failure }
 import ./geometry { Point }
-import ./maps { squared_gap }
+import ./maps { squared_distance }
 
 pub data Detour {
   stuck_at: Point,
@@ -21,21 +21,21 @@ pub type Move = pass(to: Point, Detour?) | keep | give_up(Failure)
 // Of radios that are equally near, the one with the smaller x, and then the smaller y.
 pub fn nearest(radios: [Point], target: Point) -> Point {
   from_west = radios.sorted_by(other => other.y).sorted_by(other => other.x)
-  from_west.sorted_by(other => squared_gap(other, target))[0]
+  from_west.sorted_by(other => squared_distance(other, target))[0]
 }
 
 // What a radio that isn't at the target would do with a packet for the nearest one, given a hop.
 pub fn next_move_near(here: Point, known: [Point], target: Point, detour: Detour?) -> Move {
   plain = next_move(here, known, target, detour)
   current = detour else return plain
-  if squared_gap(here, target) < squared_gap(current.stuck_at, target) { return plain }
+  if squared_distance(here, target) < squared_distance(current.stuck_at, target) { return plain }
 
   is_best = nearest(current.holders + [here], target) == here
   if current.round == 2 {
     return if is_best { :keep } else { plain }
   }
 
-  if plain != :give_up(:no_way_closer) { return plain }
+  if plain != :give_up(:boundary_walked) { return plain }
   if is_best { return :keep }
 
   first = current.links[0]
@@ -46,12 +46,12 @@ pub fn next_move_near(here: Point, known: [Point], target: Point, detour: Detour
 pub fn next_move(here: Point, known: [Point], target: Point, detour: Detour?) -> Move {
   if known.is_empty() { return :give_up(:no_neighbors) }
 
-  distance = squared_gap(here, target)
-  if detour is some(current) and distance >= squared_gap(current.stuck_at, target) {
+  distance = squared_distance(here, target)
+  if detour is some(current) and distance >= squared_distance(current.stuck_at, target) {
     return walk_on(here, kept_ends(here, known), target, current)
   }
 
-  closer = known.filter(other => squared_gap(other, target) < distance)
+  closer = known.filter(other => squared_distance(other, target) < distance)
   if closer.is_empty() {
     return turn(here, kept_ends(here, known), target, Detour { stuck_at: here })
   }
@@ -62,12 +62,12 @@ pub fn next_move(here: Point, known: [Point], target: Point, detour: Detour?) ->
 fn walk_on(here: Point, ends: [Point], target: Point, detour: Detour) -> Move {
   start = detour.stand_ins.last() else detour.stuck_at
   changed = Detour { ..detour, changes: detour.changes + 1 }
-  if squared_gap(here, target) < squared_gap(start, target) {
+  if squared_distance(here, target) < squared_distance(start, target) {
     return stand_in(here, ends, target, changed)
   }
 
   exits = ends
-    .filter(end => squared_gap(end, target) >= squared_gap(start, target))
+    .filter(end => squared_distance(end, target) >= squared_distance(start, target))
     .filter_map(end => fraction_cut(start, target, here, end).map(fraction => (end, fraction)))
   if exits.max_by(exit => exit.1) is some((end, fraction)) and fraction > detour.entered_at {
     return turn(here, ends, end, Detour { ..changed, entered_at: fraction, links: [] })
@@ -79,7 +79,7 @@ fn walk_on(here: Point, ends: [Point], target: Point, detour: Detour) -> Move {
   if link == detour.links[0] {
     begins_elsewhere = detour.changes == 0 and first_counterclockwise(here, ends, target) != link.1
     if may_start_again and begins_elsewhere { return stand_in(here, ends, target, detour) }
-    return :give_up(:no_way_closer)
+    return :give_up(:boundary_walked)
   }
 
   var watched = 1
@@ -113,7 +113,8 @@ pub fn first_end(here: Point, known: [Point], target: Point) -> Point {
 // By Pythagoras and Thales, this sum tells whether a point is outside a link's circle.
 fn kept_ends(here: Point, known: [Point]) -> List<Point> {
   known.filter(end => known.all(other => {
-    other == end or squared_gap(here, other) + squared_gap(other, end) > squared_gap(here, end)
+    other == end
+      or squared_distance(here, other) + squared_distance(other, end) > squared_distance(here, end)
   }))
 }
 
@@ -135,7 +136,7 @@ fn fraction_cut(start: Point, target: Point, from: Point, to: Point) -> F64? {
 
   // There's only one division, so equal fractions come out equal.
   fraction = F64(to_along * from_left - from_along * to_left)
-    / F64((from_left - to_left) * squared_gap(start, target))
+    / F64((from_left - to_left) * squared_distance(start, target))
   if 0.0 < fraction < 1.0 { fraction } else { none }
 }
 

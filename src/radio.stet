@@ -36,13 +36,13 @@ pub spec fn Handling.is_fair(self, here: Point, packet: Packet) -> Bool {
     :forward(to, next) => not has_arrived and forwarding.is_fair_hop(here, packet, to, next)
     :drop(:out_of_hops) => not has_arrived and packet.hops_left == 0
     :drop(:no_neighbors) => not has_arrived and packet.hops_left > 0
-    :drop(:no_way_closer | :circling) => {
+    :drop(:boundary_walked | :circling) => {
       not has_arrived
         and packet.hops_left > 0
         and not forwarding.is_free(here, packet)
         and packet.walk is some(walk)
         and (walk.lap.first_link.from == here or walk.lap.checkpoint.from == here)
-        and (@decision is :drop(:no_way_closer) or walk.stand_in is not none)
+        and (@decision is :drop(:boundary_walked) or walk.stand_in is not none)
     }
   }
 }

@@ -1,6 +1,6 @@
 import random
 import ./laps { Lap, Link }
-import ./maps { at, squared_gap }
+import ./maps { at, squared_distance }
 
 const packet = Packet { target: at(10, 0), hops_left: 5 }
 
@@ -72,7 +72,7 @@ test "a long run of silent neighbors is tried just as if the radio decided again
   (here, hole) = (at(0, 0), rng.below(50))
   while table.size < 120 {
     other = spot(edit rng, 9)
-    if squared_gap(here, other) > hole { table.push_unique(other) }
+    if squared_distance(here, other) > hole { table.push_unique(other) }
   }
 
   for _ in 0..10 {

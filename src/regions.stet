@@ -62,11 +62,11 @@ pub fn Region.set_present(edit self, radio: Point, is_present: Bool) {
 pub fn Region.nearest(self, place: Point, best: Point) -> Point {
   if @sample is none or is_closer(best, @bounds.nearest_point(place), place) { return best }
   [low, high] = @halves else {
-    var found = best, gap = squared_distance(best, place)
+    var found = best, least_squared = squared_distance(best, place)
     for radio in @present {
-      if squared_distance(radio, place) > gap { continue }
+      if squared_distance(radio, place) > least_squared { continue }
       found = nearer(radio, found, place)
-      gap = squared_distance(found, place)
+      least_squared = squared_distance(found, place)
     }
 
     return found

@@ -81,8 +81,8 @@ fn paragraph(scenario: Scenario, ending: Ending) -> Text {
   } else if send.aim is :exact {
     out + "  delivered {time}\n"
   } else {
-    gap = squared_distance(journey.holder(), send.target)
-    out + "  delivered to {scenario.name(journey.holder())} {time} (squared distance {gap})\n"
+    squared = squared_distance(journey.holder(), send.target)
+    out + "  delivered to {scenario.name(journey.holder())} {time} (squared distance {squared})\n"
   }
 }
 
@@ -130,7 +130,7 @@ fn failure_reason(outcome: Outcome, holder: Str) -> Text? {
     :holder_down => "{holder} was down when it had the packet"
     :dropped(:out_of_hops) => "the hop limit ran out at {holder}"
     :dropped(:no_neighbors) => "{holder} knew of no neighbor"
-    :dropped(:no_way_closer) => "{holder} found that the whole boundary had been walked"
+    :dropped(:boundary_walked) => "{holder} found that the whole boundary had been walked"
     :dropped(:circling) => "{holder} found that the walk was going in circles"
   }
 }

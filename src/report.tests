@@ -1,5 +1,5 @@
 import graph
-import ./maps { at, in_range, squared_gap }
+import ./maps { at, in_range }
 import ./model
 import ./scenario { Send }
 import ./script
@@ -15,14 +15,14 @@ fn target_name(world: World, trip: Trip) -> Text {
 // A detour is found from the path: it lasts until the first radio that's closer, if there is one.
 fn expected_detours(trip: Trip) -> List<Text> {
   stops = trip.path()
-  gaps = stops.map(stop => squared_gap(stop, trip.send.target))
+  squares = stops.map(stop => maps.squared_distance(stop, trip.send.target))
   var lines = List<Text>(), end = 0
   while end < trip.hops.size {
     start = end
     end += 1
     if trip.hops[start].stuck_at is none { continue }
 
-    while end < trip.hops.size and gaps[end] >= gaps[start] { end += 1 }
+    while end < trip.hops.size and squares[end] >= squares[start] { end += 1 }
     var line = "detour: stuck at {name(stops[start])}, walked {names(stops[start..end + 1])}"
     for index in start..end {
       (event, holder) = (trip.hops[index].event, name(stops[index]))
@@ -31,10 +31,10 @@ fn expected_detours(trip: Trip) -> List<Text> {
     }
 
     lines.push(
-      if gaps[end] < gaps[start] {
-        "{line}, closer at {name(stops[end])} (squared distance {gaps[end]} < {gaps[start]})"
+      if squares[end] < squares[start] {
+        "{line}, closer at {name(stops[end])} (squared distance {squares[end]} < {squares[start]})"
       } else {
-        "{line}, never closer (squared distance {gaps[start]})"
+        "{line}, never closer (squared distance {squares[start]})"
       }
     )
   }
@@ -58,7 +58,7 @@ fn expected_finding(world: World, trip: Trip, now: Int) -> Text {
   up = world.radios.filter(radio => world.is_up(radio, now))
   reached = graph.reachable([trip.holder()], here => in_range(up, here, world.range * world.range))
   if trip.send.aim is :within(limit) {
-    inside = up.filter(radio => squared_gap(radio, trip.send.target) <= limit * limit)
+    inside = up.filter(radio => maps.squared_distance(radio, trip.send.target) <= limit * limit)
     if inside.is_empty() { return "no working radio was within {limit} of {target}" }
     article = if inside.any(radio => reached.has(radio)) { "a" } else { "no" }
     return "{article} chain of working radios led from {name(trip.holder())} to within {limit} of {target}"
@@ -85,8 +85,8 @@ fn expected_ending(world: World, trip: Trip) -> List<Text> {
   match trip.outcome else panic("every trip has ended") {
     :delivered if trip.send.aim is :exact => ["delivered {time}"]
     :delivered => {
-      gap = squared_gap(trip.holder(), trip.send.target)
-      line = "delivered to {holder} {time} (squared distance {gap})"
+      squared = maps.squared_distance(trip.holder(), trip.send.target)
+      line = "delivered to {holder} {time} (squared distance {squared})"
       if not went_to_another(world, trip) { return [line] }
       [line, "on the map: {expected_finding(world, trip, now)}"]
     }
@@ -95,7 +95,7 @@ fn expected_ending(world: World, trip: Trip) -> List<Text> {
       reason = match failure {
         :out_of_hops => "the hop limit ran out at {holder}"
         :no_neighbors => "{holder} knew of no neighbor"
-        :no_way_closer => "{holder} found that the whole boundary had been walked"
+        :boundary_walked => "{holder} found that the whole boundary had been walked"
         :circling => "{holder} found that the walk was going in circles"
       }
 

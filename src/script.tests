@@ -126,8 +126,8 @@ test "radios can be named after the words of a send" {
 // or the script refused, and nothing else is refused.
 test "no mix of comments, CRs and white space hides a line" {
   pieces: List<Text> = ["", "#", "# note", "\r", " ", "\t", "\n"]
-  gap = List.filled_by(4, _ => each(pieces)).join("")
-  script = "radio A 0 0\nrange 5{gap}\n{gap}hops 9\n"
+  filler = List.filled_by(4, _ => each(pieces)).join("")
+  script = "radio A 0 0\nrange 5{filler}\n{filler}hops 9\n"
   shown = script.replace("\r", "\n").lines().map(line => line.cut('#').0.trim())
   hides_text = script.lines().any(line => {
     line.find('#') is some(start)

@@ -162,10 +162,10 @@ spec fn is_true_outcome(outcome: Outcome, journey: Journey, scenario: Scenario) 
     (not scenario.holds_packets or scenario.waits_forever(journey.holder(), journey.now()))
       and every other: Point { not scenario.is_dependable(journey.holder(), other) }
   } else {
-    outcome is :dropped(:no_way_closer | :circling)
+    outcome is :dropped(:boundary_walked | :circling)
       and not forwarding.is_free(journey.holder(), journey.packet)
       and journey.has_come_back()
-      and (outcome is :dropped(:no_way_closer) or journey.packet.walk?.stand_in is not none)
+      and (outcome is :dropped(:boundary_walked) or journey.packet.walk?.stand_in is not none)
   }
 }
 

@@ -33,7 +33,7 @@ test "one crash can fail a walk that has a route, until the radios around it hav
 
   // U sets its link to V aside for as long as it believes in W, and never tries W.
   endings = run(script.parse("{radios}crash W from 1\nsend S to T at 1\nsend S to T at 30"))
-  expect endings.map(ending => ending.outcome) == [:dropped(:no_way_closer), :delivered]
+  expect endings.map(ending => ending.outcome) == [:dropped(:boundary_walked), :delivered]
 }
 
 test "a radio that has just restarted passes packets on" {
@@ -220,7 +220,7 @@ test "radios that wake never cost a packet its route, if any radio could have no
       expect trip.hops.first_where(hop => hop.stuck_at == stuck_at)?.to
         == model.first_end(stuck_at, known, trip.send.target)
       expect trip.outcome
-        == if trip.send.aim is :nearest { Outcome.delivered } else { :dropped(:no_way_closer) }
+        == if trip.send.aim is :nearest { Outcome.delivered } else { :dropped(:boundary_walked) }
     }
   }
 }

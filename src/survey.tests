@@ -1,7 +1,7 @@
 import graph
 import random
 import ./faults { Crash, Faults }
-import ./maps { at, grid, in_range, squared_gap }
+import ./maps { at, grid, in_range, squared_distance }
 import ./model
 import ./schedule { Span }
 
@@ -32,7 +32,7 @@ fn check_findings(world: Scenario, targets: [Point], edit rng: random.Rng) {
     }
 
     distance = rng.below(4 * world.range)
-    inside = up.filter(radio => squared_gap(radio, target) <= distance * distance)
+    inside = up.filter(radio => squared_distance(radio, target) <= distance * distance)
     expected[Question { from, target, aim: :within(distance), at: now }] = if inside.is_empty() {
       :nobody_within
     } else if inside.any(radio => reached.has(radio)) {

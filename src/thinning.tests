@@ -1,5 +1,5 @@
 import random
-import ./maps { at, squared_gap }
+import ./maps { at, squared_distance }
 
 // The larger scale stretches the map to the limits of the coordinates. A hole around the radio
 // makes it keep many links.
@@ -12,7 +12,7 @@ test "keeps what a fresh look at the table would, whichever kept neighbors are f
   (here, hole) = (at(rng.between(-9, 9), rng.between(-9, 9)), rng.below(60))
   for _ in 0..rng.between(1, 200) {
     spot = at(rng.between(-9, 9), rng.between(-9, 9))
-    if squared_gap(here, spot) > hole { table.push_unique(at(spot.x * scale, spot.y * scale)) }
+    if squared_distance(here, spot) > hole { table.push_unique(at(spot.x * scale, spot.y * scale)) }
   }
 
   if table.is_empty() { return }

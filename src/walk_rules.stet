@@ -71,8 +71,8 @@ pub spec fn is_first_turn(here: Point, kept: [Point], after: Point, to: Point) -
   kept.has(to) and every end in kept { not sweep.meets_before(end, to) }
 }
 
-// A link is an exit from a walk's gap if it leads no closer, and crosses the line to the target
-// beyond where that entered the gap.
+// A link is an exit from a walk's boundary if it leads no closer, and crosses the line to the
+// target beyond where that line came in.
 pub spec fn exit_at(here: Point, end: Point, target: Point, walk: Walk) -> Crossing? {
   place = try geometry.crossing(walk.line_start(), target, here, end)
   if place.is_beyond(walk.entered_at) and not is_closer(end, walk.line_start(), target) {
@@ -113,7 +113,7 @@ pub spec fn follows_boundary(
               and next.walk?.is_second_round == true
               and next.walk?.lap == Lap.new(link, next.hops_left)
           } else if link == walk.lap.first_link {
-            decision is :drop(:no_way_closer)
+            decision is :drop(:boundary_walked)
           } else if link == walk.lap.checkpoint {
             decision is :drop(:circling)
           } else {

@@ -5,7 +5,7 @@ import random { Rng }
 import ./aims { Aim }
 import ./geometry { Point }
 import ./journey { Hop, Outcome, Silence, Wait, WalkEvent }
-import ./maps { at, grid, in_range, squared_gap }
+import ./maps { at, grid, in_range, squared_distance }
 import ./model { Detour }
 import ./scenario { Send }
 
@@ -126,7 +126,7 @@ fn World.step(
   here = trip.holder()
   if not @is_up(here, now) { return :holder_down }
   if here == trip.send.target { return :delivered }
-  if trip.send.aim is :within(limit) and squared_gap(here, trip.send.target) <= limit * limit {
+  if trip.send.aim is :within(limit) and squared_distance(here, trip.send.target) <= limit * limit {
     return :delivered
   }
 
@@ -287,7 +287,7 @@ fn lakeside(edit rng: Rng) -> World {
   var radios: List<Point> = [source]
   for _ in 0..rng.between(10, 30) {
     radio = spot(edit rng, 24)
-    if squared_gap(radio, at(0, 0)) >= 400 { radios.push_unique(radio) }
+    if squared_distance(radio, at(0, 0)) >= 400 { radios.push_unique(radio) }
   }
 
   var world = World { radios, range: 40, interval: 10, hop_limit: 99 }

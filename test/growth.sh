@@ -69,8 +69,8 @@ expect_totals "19920 packets: 19920 delivered, 0 failed"
 awk 'BEGIN {
   print "range 1\nhops 0"
   for (x = -160; x <= 160; x++) for (y = -160; y <= 160; y++) {
-    gap = x * x + y * y
-    if (gap < 150 * 150 || gap > 152 * 152) printf "radio r%d_%d %d %d\n", x, y, x, y
+    squared = x * x + y * y
+    if (squared < 150 * 150 || squared > 152 * 152) printf "radio r%d_%d %d %d\n", x, y, x, y
   }
 
   for (x = -35; x < 35; x++) for (y = -35; y < 35; y++) {
