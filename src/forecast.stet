@@ -50,8 +50,8 @@ fn air_comebacks(scenario: Scenario, sender: Point) -> List<Int> {
   claim lists_air(result, scenario, sender)
 
   faults = scenario.faults
-  rounds = faults.off_air_ends(sender).map(end => end.round_up(scenario.beacon_interval))
-  rounds.filter(tick => faults.is_on_air(sender, tick)).sorted()
+  due = faults.off_air_ends(sender).map(end => end.round_up(scenario.beacon_interval))
+  due.filter(tick => faults.is_on_air(sender, tick)).sorted()
 }
 
 fn link_comebacks(

@@ -10,7 +10,7 @@ fn next_beacons(lines: Str, ticks: [Int]) -> List<Int?> {
   ticks.map(now => forecast.next_beacon(at(0, 0), now, coverage))
 }
 
-test "with no faults it's the next round, even at the tick of a round" {
+test "with no faults it's the next regular beacon, even at the tick of one" {
   expect next_beacons("", [0, 9, 10]) == [10, 10, 20]
 }
 
@@ -20,7 +20,7 @@ test "the first neighbor to come back counts" {
     == [30, 30, 40]
 }
 
-test "a neighbor that's only back between rounds isn't heard" {
+test "a neighbor that's only back between beacons isn't heard" {
   fault = each("crash B", "lose B", "lose B to A")
   expect next_beacons("crash C from 0\n{fault} from 0 until 11\ncrash B from 20", [0]) == [none]
 }
@@ -33,7 +33,7 @@ test "a loss to another listener doesn't count" {
   expect next_beacons("crash C from 0\nlose B to Z from 0", [0]) == [10]
 }
 
-test "a round can come long after the last tick that a script can name" {
+test "a beacon can come long after the last tick that a script can name" {
   lines =
     "beacons every 999999999999999999\ncrash C from 0\nlose B from 0 until 1000000000000000000"
   expect next_beacons(lines, [0]) == [1_999_999_999_999_999_998]

@@ -34,12 +34,12 @@ fn arranged(take lines: List<Text>, order: Order) -> List<Text> {
 test "many faults of any kind on one radio, in any order, don't slow each packet" {
   fault = each("crash A", "crash B", "lose B", "lose B to A")
   var rng = random.new(2), lines: List<Text> = ["range 1", "radio A 0 0", "radio B 1 0"]
-  for round in 0..10_000 {
-    lines.push("send A to B at {30 * round}")
+  for i in 0..10_000 {
+    lines.push("send A to B at {30 * i}")
 
     // These may overlap, and all end before the next packet.
     for _ in 0..4 {
-      from = 30 * round + rng.between(2, 25)
+      from = 30 * i + rng.between(2, 25)
       lines.push("{fault} from {from} until {from + rng.between(1, 4)}")
     }
   }
@@ -198,9 +198,9 @@ test "a wait is quick however many faults it outlasts, and however many radios s
   }
 
   other_fault = each("crash S", "lose S", "lose S to r0")
-  for round in 0..30_000 {
-    fault = if round % 2 == 0 { "crash S" } else { other_fault }
-    lines.push("{fault} from {10 * round} until {10 * round + 1}")
+  for i in 0..30_000 {
+    fault = if i % 2 == 0 { "crash S" } else { other_fault }
+    lines.push("{fault} from {10 * i} until {10 * i + 1}")
   }
 
   expect totals_in_time(arranged(lines, :shuffled)) == "5000 packets: 5000 delivered, 0 failed"

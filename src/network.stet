@@ -3,16 +3,16 @@
 // A radio's table only matters when it has a packet to pass on, so its beacons are delivered just
 // before that. Idle radios and idle ticks then cost nothing.
 //
-// A radio asks for beacons as it restarts. The answers stand in for the round that's under way, so
-// it keeps them until it has missed the next three.
+// A radio asks for beacons as it restarts. The answers stand in for the present period's beacons,
+// so it keeps them until it has missed the next three.
 import ./coverage { Coverage }
 import ./forecast { Forecast }
 import ./forwarding { Packet }
 import ./geometry { Point }
-import ./radio { Handling, Radio, Round }
+import ./radio { Handling, Radio, Period }
 import ./scenario { Scenario }
 
-type Station { radio: Radio, started_at: Int, next_round: Round }
+type Station { radio: Radio, started_at: Int, next_period: Period }
 
 pub type Network {
   pub readonly scenario: read Scenario,
@@ -29,7 +29,7 @@ pub type Network {
   claim every _, station in @stations { station.knows_nothing_older(@scenario, @clock) }
   claim every _, station in @stations { station.knows_all_who_answered(@scenario, @clock) }
   claim @clock >= 0
-  claim every _, station in @stations { station.knows_latest_round(@scenario, @clock) }
+  claim every _, station in @stations { station.knows_latest_period(@scenario, @clock) }
   claim if @forecast is some(made) { identical(made.scenario, @scenario) }
   claim (@forecast is not none) == @scenario.holds_packets
 
@@ -50,15 +50,15 @@ spec fn knows_dependable_neighbors(listener: Radio, scenario: Scenario) -> Bool 
   }
 }
 
-// Whether the radio gets a beacon from `other` in this round, either the regular one or an answer.
-spec fn Station.hears(self, other: Point, round: Int, scenario: Scenario) -> Bool {
-  regular = round * scenario.beacon_interval
+// Whether the radio gets a beacon from `other` in this period, either the regular one or an answer.
+spec fn Station.hears(self, other: Point, period: Int, scenario: Scenario) -> Bool {
+  regular = period * scenario.beacon_interval
   sent_at = if regular < @started_at { @started_at } else { regular }
   scenario.carries_beacon(@radio.position, other, sent_at)
 }
 
 spec fn Station.has_asked(self, scenario: Scenario) -> Bool {
-  @next_round > @started_at / scenario.beacon_interval
+  @next_period > @started_at / scenario.beacon_interval
 }
 
 spec fn Station.knows_nothing_older(self, scenario: Scenario, now: Int) -> Bool {
@@ -76,12 +76,12 @@ spec fn Station.knows_all_who_answered(self, scenario: Scenario, now: Int) -> Bo
 }
 
 // The radio has had no beacons from the future, and knows those that it has had at this very tick.
-spec fn Station.knows_latest_round(self, scenario: Scenario, now: Int) -> Bool {
+spec fn Station.knows_latest_period(self, scenario: Scenario, now: Int) -> Bool {
   opaque
 
   latest = now / scenario.beacon_interval
-  @next_round <= latest + 1
-    and if @next_round > latest and now % scenario.beacon_interval == 0 {
+  @next_period <= latest + 1
+    and if @next_period > latest and now % scenario.beacon_interval == 0 {
       every other: Point {
         if scenario.carries_beacon(@radio.position, other, now) { @radio.knows(other) }
       }
@@ -149,8 +149,8 @@ pub fn Network.hand_to(edit self, here: Point, packet: Packet, now: Int) -> Hand
     every other in handling.silent { @scenario.is_heard_since(here, other, start, now) }
   }
 
-  // A later tick with beacons is in a round that no radio has had yet.
-  prove every _, known in @stations { known.knows_latest_round(@scenario, now) }
+  // A later tick with beacons is in a period that no radio has had yet.
+  prove every _, known in @stations { known.knows_latest_period(@scenario, now) }
 
   @clock = proof_only(now)
   faults = @scenario.faults
@@ -163,14 +163,14 @@ pub fn Network.hand_to(edit self, here: Point, packet: Packet, now: Int) -> Hand
 
   // A crash wipes a radio's table.
   started_at = faults.started_at(here, now)
-  first_round = started_at / @scenario.beacon_interval
-  blank = Station { radio: Radio.new(here), started_at, next_round: first_round }
+  first_period = started_at / @scenario.beacon_interval
+  blank = Station { radio: Radio.new(here), started_at, next_period: first_period }
   edit station = @stations.get_or_insert(here, blank)
   if station.started_at != started_at { station = blank }
 
-  prove station.knows_latest_round(@scenario, now)
+  prove station.knows_latest_period(@scenario, now)
   station.catch_up(@scenario, @coverage, now)
-  prove station.next_round > now / @scenario.beacon_interval
+  prove station.next_period > now / @scenario.beacon_interval
   station.radio.handle(packet, to => faults.is_up(to, now))
 }
 
@@ -197,7 +197,7 @@ fn Station.catch_up(edit self, scenario: Scenario, coverage: Coverage, now: Int)
   proved require covers(coverage, scenario), knows_only_neighbors(@radio, scenario)
   proved require 0 <= @started_at <= now
   claim @radio.position == old @radio.position and knows_only_neighbors(@radio, scenario)
-  claim if old @next_round <= now / scenario.beacon_interval
+  claim if old @next_period <= now / scenario.beacon_interval
       or knows_dependable_neighbors(old @radio, scenario) {
     knows_dependable_neighbors(@radio, scenario)
   }
@@ -208,43 +208,43 @@ fn Station.catch_up(edit self, scenario: Scenario, coverage: Coverage, now: Int)
     @knows_all_who_answered(scenario, now)
   }
 
-  claim if (old self).knows_latest_round(scenario, now) { @knows_latest_round(scenario, now) }
+  claim if (old self).knows_latest_period(scenario, now) { @knows_latest_period(scenario, now) }
 
   // It learns every neighbor whose latest beacon got through, and none whose last three didn't.
   claim every other: Point {
-    last_round = now / scenario.beacon_interval
-    if old @next_round <= last_round and @hears(other, last_round, scenario) {
+    last_period = now / scenario.beacon_interval
+    if old @next_period <= last_period and @hears(other, last_period, scenario) {
       @radio.knows(other)
     } else if @radio.knows(other) and not (old @radio).knows(other) {
-      any round in max(old @next_round, last_round - 2)..=last_round {
-        @hears(other, round, scenario)
+      any period in max(old @next_period, last_period - 2)..=last_period {
+        @hears(other, period, scenario)
       }
     }
   }
 
   latest = now / scenario.beacon_interval
-  if latest < @next_round { return }
+  if latest < @next_period { return }
 
   here = @radio.position
   senders = coverage.around(here)
-  earliest = max(@next_round, latest - radio.patience + 1)
-  for round in earliest..=latest {
+  earliest = max(@next_period, latest - radio.patience + 1)
+  for period in earliest..=latest {
     invariant every other: Point {
       if @radio.knows(other) and not (old @radio).knows(other) {
         any past in earliest..=latest { @hears(other, past, scenario) }
       }
     }
 
-    // If the round's beacons went out before the radio restarted, it hears the answers instead.
-    sent_at = max(round * scenario.beacon_interval, @started_at)
+    // If the period's beacons went out before the radio restarted, it hears the answers instead.
+    sent_at = max(period * scenario.beacon_interval, @started_at)
     heard = senders.filter(sender => {
       scenario.faults.is_up(sender, sent_at)
         and not scenario.faults.is_beacon_lost(sender, here, sent_at)
     })
 
-    prove every sender in heard { @hears(sender, round, scenario) }
-    @radio.hear(round, heard)
+    prove every sender in heard { @hears(sender, period, scenario) }
+    @radio.hear(period, heard)
   }
 
-  @next_round = latest + 1
+  @next_period = latest + 1
 }

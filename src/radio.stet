@@ -11,12 +11,12 @@ import ./links
 // A neighbor is forgotten once this many of its beacons in a row have been missed.
 pub const patience = 3
 
-// Beacons go out in rounds, which are numbered from 0.
-pub type Round = Int where it >= 0
+// The time from one tick of regular beacons to the next. Periods are numbered from 0.
+pub type Period = Int where it >= 0
 
 pub type Radio {
   pub readonly position: Point,
-  last_heard: Map<Point, Round>,
+  last_heard: Map<Point, Period>,
   // Its kept links, once a walk has needed them, until the table changes.
   kept: List<Point>? = none,
 }
@@ -65,8 +65,8 @@ pub fn Radio.neighbors(self) -> List<Point> { @last_heard.keys() }
 
 pub spec fn Radio.knows(self, other: Point) -> Bool { @last_heard.has(other) }
 
-// Ends a round, in which beacons arrived from these positions.
-pub fn Radio.hear(edit self, round: Round, beacons: [Point]) {
+// Takes in a period's beacons, which arrived from these positions.
+pub fn Radio.hear(edit self, period: Period, beacons: [Point]) {
   proved require not beacons.has(@position)
   claim @position == old @position
 
@@ -74,8 +74,8 @@ pub fn Radio.hear(edit self, round: Round, beacons: [Point]) {
   claim every other: Point {
     @last_heard.get(other)
       == if beacons.has(other) {
-        some(round)
-      } else if (old @last_heard).get(other) is some(heard) and round - heard < 3 {
+        some(period)
+      } else if (old @last_heard).get(other) is some(heard) and period - heard < 3 {
         some(heard)
       } else {
         none
@@ -86,13 +86,13 @@ pub fn Radio.hear(edit self, round: Round, beacons: [Point]) {
   for index, position in beacons {
     invariant every other: Point {
       @last_heard.get(other)
-        == if beacons[..index].has(other) { some(round) } else { (old @last_heard).get(other) }
+        == if beacons[..index].has(other) { some(period) } else { (old @last_heard).get(other) }
     }
 
-    @last_heard[position] = round
+    @last_heard[position] = period
   }
 
-  @last_heard.retain((_, heard) => round - heard < patience)
+  @last_heard.retain((_, heard) => period - heard < patience)
 }
 
 // A neighbor that doesn't answer is forgotten at once, and the radio decides again without it.

@@ -62,14 +62,14 @@ pub spec fn Scenario.waits_forever(self, here: Point, from: Int) -> Bool {
   }
 }
 
-// Whether `here` has heard `other` as it started, or in a regular round since.
+// Whether `here` has heard `other` as it started, or by a regular beacon since.
 pub spec fn Scenario.is_heard_since(self, here: Point, other: Point, start: Int, now: Int) -> Bool {
   any tick in start..=now {
     (tick == start or tick % @beacon_interval == 0) and @carries_beacon(here, other, tick)
   }
 }
 
-// Whether `other` answered `here` at `start` and has been up since, with no regular round yet.
+// Whether `other` answered `here` at `start` and has been up since, all in one period.
 pub spec fn Scenario.answer_stands(self, here: Point, other: Point, start: Int, now: Int) -> Bool {
   @carries_beacon(here, other, start)
     and now / @beacon_interval <= start / @beacon_interval

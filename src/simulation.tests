@@ -156,7 +156,7 @@ test "matches the model wherever a neighbor's fault falls around a restart" {
   fault = Fault { radio: b, from, until: from + length }
   if each(true, false) { world.crashes.push(fault) } else { world.losses.push(fault) }
 
-  // With few packets, the answers and several rounds are delivered together.
+  // With few packets, the answers and several periods' beacons are delivered together.
   for now in 0..24 by each(1, 11) {
     for (source, target) in [(a, b), (b, a), (c, b)] {
       world.sends.push(Send { source, target, at: now })

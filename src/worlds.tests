@@ -90,7 +90,7 @@ pub fn World.play(self) -> List<Trip> {
   trips
 }
 
-// After this tick, every round of beacons is the same.
+// After this tick, every period's beacons are the same.
 fn World.last_change(self) -> Int {
   (@crashes + @losses).map(fault => fault.until else fault.from).max() else 0
 }

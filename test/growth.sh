@@ -95,7 +95,7 @@ awk 'BEGIN {
 expect_totals "99750 packets: 99750 delivered, 0 failed"
 test "$(grep -c '^  waited: .* until tick 1000000000000000000$' out)" = 99750
 
-# A hears B in every other round, and soon forgets it. Meanwhile C's faults take turns to hide C.
+# A hears B in every other period, and soon forgets it. Meanwhile C's faults take turns to hide C.
 awk 'BEGIN {
   print "range 1\nhold packets\nradio A 0 0\nradio B 1 0\nradio C -1 0"
   for (t = 0; t < 1000000; t += 20) {
