@@ -1,28 +1,19 @@
-import graph
 import random
-import ./faults { Crash }
-import ./maps { at, in_range, squared_distance }
+import ./draws { crashes, pick, scatter, spot }
+import ./maps { at, reachable, squared_distance }
 import ./model
-import ./schedule { Span }
 
 // The larger scale stretches the map to the limits of the coordinates.
 test "finds what a look at every radio finds, at ticks in any order" (seed: u32, is_huge: Bool) {
-  var rng = random.new(seed), radios = List<Point>()
+  var rng = random.new(seed)
   scale = if is_huge { 125_000_000 } else { 1 }
-  for _ in 0..rng.between(1, 80) {
-    radios.push_unique(at(rng.between(-8, 8) * scale, rng.between(-8, 8) * scale))
-  }
-
-  crashes = List.filled_by(rng.below(150), _ => {
-    (radio, from) = (radios[rng.below(radios.size)], rng.below(15))
-    until = if rng.chance(0.8) { some(from + rng.between(1, 5)) } else { none }
-    Crash { radio, span: Span { from, until } }
-  })
-
-  faults = Faults(crashes, [])
+  count = rng.between(1, 80)
+  radios = scatter(edit rng, count, limit: 8, scale)
+  victims = List.filled_by(rng.below(150), _ => pick(edit rng, radios))
+  faults = crashes(edit rng, victims, endless_chance: 0.2)
   var atlas = Atlas(radios, faults, leaf_size: rng.between(1, 6))
   for _ in 0..50 {
-    (now, place) = (rng.below(20), at(rng.between(-8, 8) * scale, rng.between(-8, 8) * scale))
+    (now, place) = (rng.below(20), spot(edit rng, 8, scale))
     up = radios.filter(radio => faults.is_up(radio, now))
     working = rng.choice(up) else continue
     atlas.turn_to(now)
@@ -42,22 +33,20 @@ test "a chain into a circle is found just when a plain search finds one" (
   seed: u32,
   is_huge: Bool,
 ) {
-  var rng = random.new(seed), radios = List<Point>()
+  var rng = random.new(seed)
   scale = if is_huge { 50_000_000 } else { 1 }
-  for _ in 0..80 {
-    radios.push_unique(at(rng.between(-15, 15) * scale, rng.between(-15, 15) * scale))
-  }
-
+  radios = scatter(edit rng, 80, limit: 15, scale)
   range = rng.between(2, 7) * scale
-  faults = Faults(rng.sample(radios, 15).map(radio => Crash { radio, span: Span { from: 0 } }), [])
+  victims = rng.sample(radios, 15)
+  faults = crashes(edit rng, victims, start_before: 1, endless_chance: 1.0)
   up = radios.filter(radio => faults.is_up(radio, 0))
   var atlas = Atlas(radios, faults, leaf_size: rng.between(1, 6)), islands = Islands(range)
   atlas.turn_to(0)
   for radio in up { islands.add(radio) }
 
   for from in rng.sample(up, 5) {
-    reached = graph.reachable([from], here => in_range(up, here, range * range)).keys()
-    place = at(rng.between(-20, 20) * scale, rng.between(-20, 20) * scale)
+    reached = reachable(up, from, range * range)
+    place = spot(edit rng, 20, scale)
     for steps in 0..50 {
       distance = steps * scale
       expect atlas.leads_inside(islands, from, place, distance)

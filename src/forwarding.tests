@@ -1,5 +1,6 @@
 import graph
 import random
+import ./draws { scatter, spot }
 import ./maps { at, grid, in_range }
 import ./model
 
@@ -31,7 +32,8 @@ test "a radio that knows nobody drops the packet" {
   expect decide(at(0, 0), [], packet) == :drop(:no_neighbors)
 }
 
-data Trip { path: List<Point>, failure: Failure? = none }
+// Where a packet was carried, and why it was dropped if it was.
+data Carried { path: List<Point>, failure: Failure? = none }
 
 // Carries a packet to its end, where `neighbors` gives each radio's table.
 fn carry(
@@ -39,12 +41,12 @@ fn carry(
   target: Point,
   neighbors: fn(Point) -> List<Point>,
   aim: Aim = :exact,
-) -> Trip {
+) -> Carried {
   var path: List<Point> = [from], here = from, held = Packet { target, aim, hops_left: 1000 }
   loop {
     match decide(here, neighbors(here), held) {
-      :deliver => return Trip { path }
-      :drop(failure) => return Trip { path, failure }
+      :deliver => return Carried { path }
+      :drop(failure) => return Carried { path, failure }
       :forward(to, next) => {
         path.push(to)
         here = to
@@ -56,13 +58,13 @@ fn carry(
 
 test "a walk goes around a gap" {
   radios = [at(0, 0), at(0, 1), at(0, 2), at(1, 2), at(2, 2), at(2, 1), at(2, 0)]
-  expect carry(at(0, 0), at(2, 0), here => in_range(radios, here, 1)) == Trip { path: radios }
+  expect carry(at(0, 0), at(2, 0), here => in_range(radios, here, 1)) == Carried { path: radios }
 }
 
 test "a walk in a straight line turns back at a dead end, and passes where it got stuck" {
   radios = [at(0, 0), at(0, 1), at(0, -1), at(0, -2), at(1, -2), at(2, -2), at(2, -1), at(2, 0)]
   expect carry(at(0, 0), at(2, 0), here => in_range(radios, here, 1))
-    == Trip { path: [at(0, 0), at(0, 1), at(0, 0)] + radios[2..] }
+    == Carried { path: [at(0, 0), at(0, 1), at(0, 0)] + radios[2..] }
 }
 
 test "a point that's exactly as close doesn't end a walk" {
@@ -80,7 +82,7 @@ test "a point that's exactly as close doesn't end a walk" {
 test "a walk gives up after one lap" {
   radios = [at(0, 0), at(0, 1), at(-1, 1), at(-1, 0)]
   expect carry(at(0, 0), at(9, 0), here => in_range(radios, here, 1))
-    == Trip { path: radios + [at(0, 0)], failure: :boundary_walked }
+    == Carried { path: radios + [at(0, 0)], failure: :boundary_walked }
 }
 
 // Nobody has heard the radio at (0, 0), so the four around it keep a fence of links that shuts it
@@ -91,12 +93,12 @@ test "a walk moves to the next boundary where a link crosses the line to the tar
   heard = fence + [at(8, 7), at(10, 0)]
   expect carry(at(0, 0), at(10, 0), here => {
     if here == at(0, 0) { fence } else { in_range(heard, here, 196) }
-  }) == Trip { path: [at(0, 0), at(1, 7), at(8, 7), at(10, 0)] }
+  }) == Carried { path: [at(0, 0), at(1, 7), at(8, 7), at(10, 0)] }
 }
 
 test "a walk doesn't move to the same boundary twice" {
   expect carry(at(0, 0), at(10, 0), here => in_range(fence, here, 196))
-    == Trip { path: [at(0, 0), at(1, 7)] + fence.reversed(), failure: :boundary_walked }
+    == Carried { path: [at(0, 0), at(1, 7)] + fence.reversed(), failure: :boundary_walked }
 }
 
 // A packet for (100, 0) got stuck at (0, 0), and has come from the west to a radio at (20, 61).
@@ -128,7 +130,7 @@ test "a walk that can't get back to its first link stops long before the hop lim
   // It starts again the first time that it's back at `near`.
   (near, far) = (at(-1, 0), at(-2, 0))
   expect carry(at(0, 0), at(10, 0), here => in_range([near, far], here, 1))
-    == Trip { path: [at(0, 0), near, far, near, far, near], failure: :boundary_walked }
+    == Carried { path: [at(0, 0), near, far, near, far, near], failure: :boundary_walked }
 }
 
 test "however many neighbors are missing from the tables, a walk ends by itself" (seed: u32) {
@@ -146,12 +148,12 @@ test "however many neighbors are missing from the tables, a walk ends by itself"
 
 // The packet is delivered if there's a route. If there isn't, it gives up, and only after it has
 // been as near to the target as any radio that it could reach.
-fn check_trips(radios: [Point], squared_range: Int, targets: [Point]) {
+fn check_routes(radios: [Point], squared_range: Int, targets: [Point]) {
   tables = Map.of(radios, here => (here, in_range(radios, here, squared_range)))
   for from in radios {
     reachable = graph.reachable([from], here => tables[here]).keys()
     for target in targets {
-      trip = carry(from, target, here => tables[here])
+      carried = carry(from, target, here => tables[here])
       expected: Failure? = if reachable.has(target) {
         none
       } else if reachable.size == 1 {
@@ -160,8 +162,8 @@ fn check_trips(radios: [Point], squared_range: Int, targets: [Point]) {
         :boundary_walked
       }
 
-      expect trip.failure == expected
-      expect trip.path.map(point => maps.squared_distance(point, target)).min()
+      expect carried.failure == expected
+      expect carried.path.map(point => maps.squared_distance(point, target)).min()
         == reachable.map(point => maps.squared_distance(point, target)).min()
     }
   }
@@ -171,23 +173,17 @@ test "with true tables every route is found, on every map of a 4 by 3 grid" {
   set_time_limit(120s)
   squared_range = each(1, 2, 4, 5, 8)
   for mask in 0..1 << 12 {
-    check_trips(grid(4, 3, mask), squared_range, grid(4, 3, 0xfff))
+    check_routes(grid(4, 3, mask), squared_range, grid(4, 3, 0xfff))
   }
 }
 
 // The larger scale stretches the map to the limits of the coordinates.
 test "with true tables every route is found, on scattered maps" (seed: u32, is_huge: Bool) {
-  var rng = random.new(seed), radios = List<Point>(), targets = List<Point>()
+  var rng = random.new(seed)
   scale = if is_huge { 125_000_000 } else { 1 }
-  for _ in 0..45 {
-    radios.push_unique(at(rng.between(-8, 8) * scale, rng.between(-8, 8) * scale))
-  }
-
-  for _ in 0..5 {
-    targets.push(at(rng.between(-8 * scale, 8 * scale), rng.between(-8 * scale, 8 * scale)))
-  }
-
-  check_trips(radios, rng.between(4, 20) * scale * scale, targets + radios.first_items(10))
+  radios = scatter(edit rng, 45, limit: 8, scale)
+  targets = List.filled_by(5, _ => spot(edit rng, 8 * scale))
+  check_routes(radios, rng.between(4, 20) * scale * scale, targets + radios.first_items(10))
 }
 
 test "a radio inside the distance takes a packet, even with no hops and no neighbors" {
@@ -205,8 +201,8 @@ fn check_places(radios: [Point], squared_range: Int, places: [Point]) {
     reachable = graph.reachable([from], here => tables[here]).keys()
     for place in places {
       nearest = model.nearest(reachable, place)
-      trip = carry(from, place, here => tables[here], :nearest)
-      expect trip.failure is none and trip.path.last() == nearest
+      carried = carry(from, place, here => tables[here], :nearest)
+      expect carried.failure is none and carried.path.last() == nearest
 
       squared = maps.squared_distance(nearest, place)
       enough = if squared == 0 { 0 } else { (squared - 1).isqrt() + 1 }
@@ -243,6 +239,6 @@ test "with true tables the nearest radio is found, around a lake whose shore is 
     }
   }
 
-  places = List.filled_by(3, _ => at(rng.between(-10, 10) * scale, rng.between(-10, 10) * scale))
+  places = List.filled_by(3, _ => spot(edit rng, 10, scale))
   check_places(radios, rng.between(4, 100) * scale * scale, places + [at(0, 0)])
 }

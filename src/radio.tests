@@ -1,4 +1,5 @@
 import random
+import ./draws { spot }
 import ./laps { Lap, Link }
 import ./maps { at, squared_distance }
 
@@ -45,10 +46,6 @@ fn handled_plainly(here: Point, table: [Point], held: Packet, working: [Point]) 
   }
 }
 
-fn spot(edit rng: random.Rng, limit: Int) -> Point {
-  at(rng.between(-limit, limit), rng.between(-limit, limit))
-}
-
 // A walk that has come to (0, 0), and may have been there before.
 fn drawn_walk(edit rng: random.Rng, table: [Point]) -> forwarding.Walk {
   ends = rng.sample(table, 3)
@@ -57,7 +54,6 @@ fn drawn_walk(edit rng: random.Rng, table: [Point]) -> forwarding.Walk {
   forwarding.Walk {
     stuck_at,
     came_from: ends[1],
-    entered_at: geometry.start_of_line,
     lap: Lap.new(link, 7).extended(Link { ..link, to: ends[2] }, 6),
     best: if rng.chance(0.5) { stuck_at } else { at(0, 0) },
     is_second_round: rng.chance(0.2),

@@ -1,5 +1,4 @@
-import graph
-import ./maps { at, in_range }
+import ./maps { at, reachable }
 import ./model
 import ./scenario { Send }
 import ./script
@@ -56,7 +55,7 @@ fn went_to_another(world: World, trip: Trip) -> Bool {
 fn expected_finding(world: World, trip: Trip, now: Int) -> Text {
   target = target_name(world, trip)
   up = world.radios.filter(radio => world.is_up(radio, now))
-  reached = graph.reachable([trip.holder()], here => in_range(up, here, world.range * world.range))
+  reached = reachable(up, trip.holder(), world.range * world.range)
   if trip.send.aim is :within(limit) {
     inside = up.filter(radio => maps.squared_distance(radio, trip.send.target) <= limit * limit)
     if inside.is_empty() { return "no working radio was within {limit} of {target}" }

@@ -1,4 +1,5 @@
 import random
+import ./draws { spot }
 import ./maps { at, squared_distance }
 
 // The larger scale stretches the map to the limits of the coordinates. A hole around the radio
@@ -9,10 +10,12 @@ test "keeps what a fresh look at the table would, whichever kept neighbors are f
 ) {
   var rng = random.new(seed), table = List<Point>()
   scale = if is_huge { 111_111_111 } else { 1 }
-  (here, hole) = (at(rng.between(-9, 9), rng.between(-9, 9)), rng.below(60))
+  (here, hole) = (spot(edit rng, 9), rng.below(60))
   for _ in 0..rng.between(1, 200) {
-    spot = at(rng.between(-9, 9), rng.between(-9, 9))
-    if squared_distance(here, spot) > hole { table.push_unique(at(spot.x * scale, spot.y * scale)) }
+    other = spot(edit rng, 9)
+    if squared_distance(here, other) > hole {
+      table.push_unique(at(other.x * scale, other.y * scale))
+    }
   }
 
   if table.is_empty() { return }

@@ -1,11 +1,11 @@
 // Drawn scenarios, and a plain simulation of them that takes every tick in turn and sends every
 // beacon. Like model.tests, which makes its decisions, it calls none of the program's code.
-import graph
 import random { Rng }
 import ./aims { Aim }
+import ./draws { pick, scatter, spot }
 import ./geometry { Point }
 import ./journey { Hop, Outcome, Silence, Wait, WalkEvent }
-import ./maps { at, grid, in_range, squared_distance }
+import ./maps { at, grid, in_range, reachable, squared_distance }
 import ./model { Detour }
 import ./scenario { Send }
 
@@ -232,13 +232,14 @@ pub fn draw_with_waits(kind: Kind, seed: Int) -> World {
 // Some radios wake together at a tick of beacons, so every table is true at every tick. Each packet
 // is for a radio that it can reach without them.
 pub fn draw_with_late_radios(seed: Int) -> World {
-  var rng = random.new(seed), radios = List<Point>()
-  for _ in 0..rng.between(8, 30) { radios.push_unique(spot(edit rng, 9)) }
+  var rng = random.new(seed)
+  count = rng.between(8, 30)
+  radios = scatter(edit rng, count, limit: 9)
   var world = World { radios, range: 5, interval: 10, hop_limit: 1000 }
   (late, awake) = (radios[..radios.size / 4], radios[radios.size / 4..])
   world.crashes = late.map(radio => Fault { radio, from: 0, until: 10 })
   for source in awake {
-    for target in graph.reachable([source], here => in_range(awake, here, 25)) {
+    for target in reachable(awake, source, 25) {
       aim: Aim = if rng.chance(0.5) { :exact } else { :nearest }
       world.sends.push(Send { source, target, aim, at: rng.between(4, 9) })
     }
@@ -258,8 +259,8 @@ fn crowded(edit rng: Rng) -> World {
 
 // Long links, and radios that are never heard, so that links cross and walks go astray.
 fn scattered(edit rng: Rng) -> World {
-  var radios = List<Point>()
-  for _ in 0..rng.between(6, 20) { radios.push_unique(spot(edit rng, 12)) }
+  count = rng.between(6, 20)
+  radios = scatter(edit rng, count, limit: 12)
   var world = World {
     radios,
     range: rng.between(8, 24),
@@ -301,12 +302,6 @@ fn lakeside(edit rng: Rng) -> World {
   world.sends = List.filled_by(10, _ => Send { source, target: spot(edit rng, 2), at: 0 })
   world
 }
-
-fn spot(edit rng: Rng, limit: Int) -> Point {
-  at(rng.between(-limit, limit), rng.between(-limit, limit))
-}
-
-fn pick(edit rng: Rng, points: [Point]) -> Point { points[rng.below(points.size)] }
 
 fn World.add_passing_faults(edit self, edit rng: Rng) {
   for _ in 0..rng.below(20) {
