@@ -9,7 +9,7 @@ import ./coverage { Coverage }
 import ./forecast { Forecast }
 import ./forwarding { Packet }
 import ./geometry { Point }
-import ./radio { Handling, Radio, Period }
+import ./radio { Handling, Period, Radio }
 import ./scenario { Scenario }
 
 type Station { radio: Radio, started_at: Int, next_period: Period }

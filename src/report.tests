@@ -2,7 +2,7 @@ import ./maps { at, reachable }
 import ./model
 import ./scenario { Send }
 import ./script
-import ./worlds { Kind, Trip, World, name }
+import ./worlds { Trip, World, name }
 
 fn names(radios: [Point]) -> Text { radios.map(name).join(" ") }
 
@@ -142,15 +142,7 @@ fn expect_model_report(world: World) {
 }
 
 test "the whole report is the one that the model gives" (seed: u32) {
-  for kind in Kind.all { expect_model_report(worlds.draw(kind, seed)) }
-}
-
-test "the whole report is the model's with packets of every kind" (seed: u32) {
-  for kind in Kind.all { expect_model_report(worlds.draw_with_aims(kind, seed)) }
-}
-
-test "the whole report is the model's when radios hold packets" (seed: u32) {
-  for kind in Kind.all { expect_model_report(worlds.draw_with_waits(kind, seed)) }
+  for world in worlds.assortment(seed) { expect_model_report(world) }
 }
 
 test "the report matches the model when every kind of number in it is over 999" {

@@ -1,12 +1,14 @@
-import graph
+// First come runs of small scripts, then comparisons with the model in worlds.tests, and last the
+// promises of delivery, which are judged from the map.
+import ./aims { Aim }
 import ./forwarding { Failure }
 import ./geometry { Point }
-import ./maps { at, in_range }
+import ./maps { at, in_range, reachable }
 import ./model
 import ./named_maps { diamond, fence, row, square }
 import ./scenario { Send }
 import ./script
-import ./worlds { Fault, Kind, Trip, World }
+import ./worlds { Fault, Kind, Trip, Variation, World }
 
 test "a packet is lost with a radio that crashes while it holds it" {
   [ending] =
@@ -18,6 +20,22 @@ test "of two packets in one tick, the first finds a crashed radio and the second
   endings = run(script.parse("{diamond}\nsend A to D at 3\nsend A to D at 3\ncrash B from 1"))
   expect endings.map(ending => ending.outcome) == [:delivered, :delivered]
   expect endings.map(ending => ending.journey.silences.size) == [1, 0]
+}
+
+test "packets whose waits end take their turns in the script's order" {
+  // Both reach B at tick 11, where only the first finds that C has crashed.
+  lines = """
+    {row}
+    hold packets
+    lose B to A from 0 until 5
+    crash C from 11
+    send A to C at {each(1, 10)}
+    send A to C at 5
+    """
+
+  endings = run(script.parse(lines))
+  expect endings.map(ending => (ending.journey.number, ending.journey.silences.size))
+    == [(0, 1), (1, 0)]
 }
 
 test "a walk can change boundary with no beacon lost, if the radio where it got stuck crashes" {
@@ -40,189 +58,6 @@ test "a radio that has just restarted passes packets on" {
   sends = "send A to D at 3\nsend A to D at 9"
   endings = run(script.parse("{diamond}\ncrash B from 1 until 2\n{sends}"))
   expect endings.map(ending => ending.outcome) == [:delivered, :delivered]
-}
-
-fn simulated_trips(world: World) -> List<Trip> {
-  endings = run(script.parse(world.script())).sorted_by(ending => ending.journey.number)
-  endings.map(ending => {
-    journey = ending.journey
-    Trip {
-      send: journey.send,
-      hops: journey.hops,
-      silences: journey.silences,
-      waits: journey.waits,
-      outcome: ending.outcome,
-    }
-  })
-}
-
-test "matches a model that takes every tick in turn" (seed: u32) {
-  for kind in Kind.all {
-    world = worlds.draw(kind, seed)
-    expect simulated_trips(world) == world.play()
-  }
-}
-
-test "matches the model with packets of every kind" (seed: u32) {
-  for kind in Kind.all {
-    world = worlds.draw_with_aims(kind, seed)
-    expect simulated_trips(world) == world.play()
-  }
-}
-
-test "matches the model as radios wake" (seed: u32) {
-  world = worlds.draw_with_late_radios(seed)
-  expect simulated_trips(world) == world.play()
-}
-
-// Generated seeds may miss the rare cases, so these are fixed.
-test "matches the model on maps that have every outcome, and repeated changes of boundary" {
-  var seen = List<Trip>()
-  for kind in Kind.all {
-    for seed in 0..100 {
-      world = worlds.draw(kind, seed)
-      trips = world.play()
-      expect simulated_trips(world) == trips
-      seen.append(trips)
-    }
-  }
-
-  outcomes = Failure.all.map(failure => Outcome.dropped(failure)) + [:delivered, :holder_down]
-  for outcome in outcomes { expect seen.any(trip => trip.outcome == outcome) }
-  expect seen.any(trip => trip.hops.count(hop => hop.event == :changed_boundary) >= 2)
-  expect seen.any(trip => trip.silences.size >= 2)
-  expect seen.any(trip => trip.hops.count(hop => hop.event == :started_again) >= 2)
-  expect seen.any(trip => {
-    trip.hops.any(
-      hop => hop.event == :started_again and trip.silences.any(silence => silence.at == hop.at)
-    )
-  })
-}
-
-test "matches the model on maps where packets for the nearest radio have every outcome" {
-  var seen = List<Trip>()
-  for kind in Kind.all {
-    for seed in 0..100 {
-      world = worlds.draw_with_aims(kind, seed)
-      trips = world.play()
-      expect simulated_trips(world) == trips
-      seen.append(trips.filter(trip => trip.send.aim is :nearest))
-    }
-  }
-
-  outcomes = Failure.all.map(failure => Outcome.dropped(failure)) + [:delivered, :holder_down]
-  for outcome in outcomes { expect seen.any(trip => trip.outcome == outcome) }
-  expect seen.any(
-    trip => trip.outcome == :delivered and trip.hops.any(hop => hop.event == :changed_boundary)
-  )
-}
-
-test "matches the model on maps where packets wait, and then have every outcome" {
-  var seen = List<Trip>()
-  for kind in Kind.all {
-    for seed in 0..100 {
-      world = worlds.draw_with_waits(kind, seed)
-      trips = world.play()
-      expect simulated_trips(world) == trips
-      seen.append(trips.filter(trip => not trip.waits.is_empty()))
-    }
-  }
-
-  outcomes = Failure.all.map(failure => Outcome.dropped(failure)) + [:delivered, :holder_down]
-  for outcome in outcomes { expect seen.any(trip => trip.outcome == outcome) }
-  expect seen.any(trip => trip.waits.size >= 2)
-  expect seen.any(trip => trip.silences.any(silence => silence.at == trip.waits[0].from))
-}
-
-test "matches the model wherever a crash and a neighbor's fault fall around a wait" {
-  (a, b) = (at(0, 0), at(2, 0))
-  var world = World { radios: [a, b], range: 2, interval: 3, hop_limit: 9, holds_packets: true }
-  (crash_at, from) = (each(1..=10), each(0..=4))
-  world.crashes.push(Fault { radio: a, from: crash_at, until: crash_at + 1 })
-  until: Int? = each(some(from + 1), some(9), none)
-  fault = Fault { radio: b, from, until }
-  if each(true, false) { world.crashes.push(fault) } else { world.losses.push(fault) }
-
-  // The later a packet is sent, the earlier it is in the script.
-  for now in reverse 0..14 { world.sends.push(Send { source: a, target: b, at: now }) }
-  expect simulated_trips(world) == world.play()
-}
-
-test "matches the model wherever a neighbor's fault falls around a restart" {
-  (a, b, c) = (at(0, 0), at(2, 0), at(1, 1))
-  (restart, from, length) = (each(2..=6), each(0..=7), each(1, 2, 12))
-  var world = World { radios: [a, b, c], range: 2, interval: 3, hop_limit: 9 }
-  world.crashes.push(Fault { radio: a, from: 1, until: restart })
-  fault = Fault { radio: b, from, until: from + length }
-  if each(true, false) { world.crashes.push(fault) } else { world.losses.push(fault) }
-
-  // With few packets, the answers and several periods' beacons are delivered together.
-  for now in 0..24 by each(1, 11) {
-    for (source, target) in [(a, b), (b, a), (c, b)] {
-      world.sends.push(Send { source, target, at: now })
-    }
-  }
-
-  expect simulated_trips(world) == world.play()
-}
-
-// The model's floats can't judge a huge map, but stretching a map changes none of its decisions.
-test "paths are the same on a map that's stretched to the limits, and listed backward" (seed: u32) {
-  for kind in Kind.all {
-    world = worlds.draw(kind, seed)
-    huge = World {
-      ..world,
-      radios: world.radios.reversed().map(stretched),
-      range: world.range * stretch,
-      crashes: world.crashes.map(stretched_fault),
-      losses: world.losses.map(stretched_fault),
-      sends: world.sends.map(send => {
-        Send { ..send, source: stretched(send.source), target: stretched(send.target) }
-      }),
-    }
-
-    expect simulated_trips(huge).map(trip => (trip.path(), trip.outcome))
-      == world.play().map(trip => (trip.path().map(stretched), trip.outcome))
-  }
-}
-
-const stretch = 25_000_000  // Drawn coordinates go up to 40.
-
-fn stretched(point: Point) -> Point { at(point.x * stretch, point.y * stretch) }
-
-fn stretched_fault(fault: Fault) -> Fault {
-  Fault { ..fault, radio: stretched(fault.radio), listener: fault.listener.map(stretched) }
-}
-
-test "from the first beacons after the last fault, every route is found again" (seed: u32) {
-  var world = World { ..worlds.draw(:crowded, seed), hop_limit: 1000 }
-  last_fault_ends = (world.crashes + world.losses).filter_map(fault => fault.until).max() else 0
-  healed_at = last_fault_ends.round_up(world.interval)
-  world.sends.append(world.sends.map(send => Send { ..send, at: healed_at }))
-  for trip in simulated_trips(world).filter(trip => trip.send.at >= healed_at) {
-    reached = graph.reachable([trip.send.source], here => {
-      in_range(world.radios, here, world.range * world.range)
-    })
-
-    expect (trip.outcome == :delivered) == reached.has(trip.send.target)
-  }
-}
-
-// No radio can see that a boundary has changed behind a packet. So one may still go astray, but
-// only if the radio where it got stuck would send it the same way again.
-test "radios that wake never cost a packet its route, if any radio could have noticed" {
-  set_time_limit(120s)
-  for seed in 0..1000 {
-    world = worlds.draw_with_late_radios(seed)
-    for trip in simulated_trips(world).filter(trip => trip.holder() != trip.send.target) {
-      stuck_at = trip.hops.last()?.stuck_at else panic("only a walk can go astray")
-      known = in_range(world.radios, stuck_at, world.range * world.range)
-      expect trip.hops.first_where(hop => hop.stuck_at == stuck_at)?.to
-        == model.first_end(stuck_at, known, trip.send.target)
-      expect trip.outcome
-        == if trip.send.aim is :nearest { Outcome.delivered } else { :dropped(:boundary_walked) }
-    }
-  }
 }
 
 fn trip_around_square(lines: Str) -> (Text, Outcome) {
@@ -266,44 +101,6 @@ test "the best radio needs a hop if it has to try a neighbor before it finds the
   expect trip_around_square("{lines}\nhops 4") == ("ADCBA", :dropped(:out_of_hops))
 }
 
-test "a closer radio ends a second round, and the next walk has two rounds of its own" {
-  closer = "radio E 3 1\nradio F 3 3\nlose E from 0 until 5\nlose F from 0 until 5"
-  expect trip_around_square("send D near 2 2 at 0\nbeacons every 5\n{closer}")
-    == ("DCBADCFEADFE", :delivered)
-}
-
-test "once the faults are over, connected senders all reach the same nearest radio" (seed: u32) {
-  var world = World { ..worlds.draw(:crowded, seed), hop_limit: 1000 }
-  last_fault_ends = (world.crashes + world.losses).filter_map(fault => fault.until).max() else 0
-  healed_at = last_fault_ends.round_up(world.interval)
-  world.sends.append(world.sends.map(send => Send { ..send, aim: :nearest, at: healed_at }))
-  for trip in simulated_trips(world).filter(trip => trip.send.aim is :nearest) {
-    reached = graph.reachable([trip.send.source], here => {
-      in_range(world.radios, here, world.range * world.range)
-    })
-
-    expect trip.holder() == model.nearest(reached.keys(), trip.send.target)
-    expect (trip.outcome == :delivered)
-      == (reached.size > 1 or trip.send.source == trip.send.target)
-  }
-}
-
-test "packets whose waits end take their turns in the script's order" {
-  // Both reach B at tick 11, where only the first finds that C has crashed.
-  lines = """
-    {row}
-    hold packets
-    lose B to A from 0 until 5
-    crash C from 11
-    send A to C at {each(1, 10)}
-    send A to C at 5
-    """
-
-  endings = run(script.parse(lines))
-  expect endings.map(ending => (ending.journey.number, ending.journey.silences.size))
-    == [(0, 1), (1, 0)]
-}
-
 test "the best radio waits on a first round, and not on a second" {
   first = "crash A from 1 until 2\nlose B to A from 1 until 5\nlose D to A from 1 until 5"
   expect trip_around_square("hold packets\nsend A near 2 2 at 0\n{first}") == ("ADCBA", :delivered)
@@ -312,4 +109,178 @@ test "the best radio waits on a first round, and not on a second" {
   second = "crash A from 3 until 4\nlose B to A from 3\nlose D to A from 3\ncrash A from 9"
   expect trip_around_square("hold packets\nsend C near 2 2 at 0\n{second}")
     == ("CBADCBA", :delivered)
+}
+
+test "a closer radio ends a second round, and the next walk has two rounds of its own" {
+  closer = "radio E 3 1\nradio F 3 3\nlose E from 0 until 5\nlose F from 0 until 5"
+  expect trip_around_square("send D near 2 2 at 0\nbeacons every 5\n{closer}")
+    == ("DCBADCFEADFE", :delivered)
+}
+
+fn simulated_trips(world: World) -> List<Trip> {
+  endings = run(script.parse(world.script())).sorted_by(ending => ending.journey.number)
+  endings.map(ending => {
+    journey = ending.journey
+    Trip {
+      send: journey.send,
+      hops: journey.hops,
+      silences: journey.silences,
+      waits: journey.waits,
+      outcome: ending.outcome,
+    }
+  })
+}
+
+// Returns the trips on which they agree.
+fn expect_model_trips(world: World) -> List<Trip> {
+  trips = world.play()
+  expect simulated_trips(world) == trips
+  trips
+}
+
+test "matches a model that takes every tick in turn" (seed: u32) {
+  for world in worlds.assortment(seed) { _ = expect_model_trips(world) }
+}
+
+// Generated seeds may miss the rare cases, so these are fixed. Returns the trips that are of
+// interest, which have to have every outcome among them.
+fn expect_every_outcome(variation: Variation, is_of_interest: fn(Trip) -> Bool) -> List<Trip> {
+  var seen = List<Trip>()
+  for kind in Kind.all {
+    for seed in 0..100 {
+      seen.append(expect_model_trips(worlds.draw(kind, variation, seed)).filter(is_of_interest))
+    }
+  }
+
+  outcomes = Failure.all.map(failure => Outcome.dropped(failure)) + [:delivered, :holder_down]
+  for outcome in outcomes { expect seen.any(trip => trip.outcome == outcome) }
+  seen
+}
+
+test "matches the model on maps that have every outcome, and repeated changes of boundary" {
+  seen = expect_every_outcome(:basic, trip => trip.send.aim is :exact)
+  expect seen.any(trip => trip.hops.count(hop => hop.event == :changed_boundary) >= 2)
+  expect seen.any(trip => trip.silences.size >= 2)
+  expect seen.any(trip => trip.hops.count(hop => hop.event == :started_again) >= 2)
+  expect seen.any(trip => {
+    trip.hops.any(
+      hop => hop.event == :started_again and trip.silences.any(silence => silence.at == hop.at)
+    )
+  })
+}
+
+test "matches the model on maps where packets for the nearest radio have every outcome" {
+  seen = expect_every_outcome(:any_aim, trip => trip.send.aim is :nearest)
+  expect seen.any(
+    trip => trip.outcome == :delivered and trip.hops.any(hop => hop.event == :changed_boundary)
+  )
+}
+
+test "matches the model on maps where packets wait, and then have every outcome" {
+  seen = expect_every_outcome(:power_cut, trip => not trip.waits.is_empty())
+  expect seen.any(trip => trip.waits.size >= 2)
+  expect seen.any(trip => trip.silences.any(silence => silence.at == trip.waits[0].from))
+}
+
+test "matches the model wherever a crash and a neighbor's fault fall around a wait" {
+  (a, b) = (at(0, 0), at(2, 0))
+  var world = World { radios: [a, b], range: 2, interval: 3, hop_limit: 9, holds_packets: true }
+  (crash_at, from) = (each(1..=10), each(0..=4))
+  world.crashes.push(Fault { radio: a, from: crash_at, until: crash_at + 1 })
+  until: Int? = each(some(from + 1), some(9), none)
+  fault = Fault { radio: b, from, until }
+  if each(true, false) { world.crashes.push(fault) } else { world.losses.push(fault) }
+
+  // The later a packet is sent, the earlier it is in the script.
+  for now in reverse 0..14 { world.sends.push(Send { source: a, target: b, at: now }) }
+  _ = expect_model_trips(world)
+}
+
+test "matches the model wherever a neighbor's fault falls around a restart" {
+  (a, b, c) = (at(0, 0), at(2, 0), at(1, 1))
+  (restart, from, length) = (each(2..=6), each(0..=7), each(1, 2, 12))
+  var world = World { radios: [a, b, c], range: 2, interval: 3, hop_limit: 9 }
+  world.crashes.push(Fault { radio: a, from: 1, until: restart })
+  fault = Fault { radio: b, from, until: from + length }
+  if each(true, false) { world.crashes.push(fault) } else { world.losses.push(fault) }
+
+  // With few packets, the answers and several periods' beacons are delivered together.
+  for now in 0..24 by each(1, 11) {
+    for (source, target) in [(a, b), (b, a), (c, b)] {
+      world.sends.push(Send { source, target, at: now })
+    }
+  }
+
+  _ = expect_model_trips(world)
+}
+
+// The model's floats can't judge a huge map, but stretching a map changes none of its decisions.
+test "paths are the same on a map that's stretched to the limits, and listed backward" (seed: u32) {
+  for kind in Kind.all {
+    world = worlds.draw(kind, :basic, seed)
+    huge = World {
+      ..world,
+      radios: world.radios.reversed().map(stretched),
+      range: world.range * stretch,
+      crashes: world.crashes.map(stretched_fault),
+      losses: world.losses.map(stretched_fault),
+      sends: world.sends.map(send => {
+        Send { ..send, source: stretched(send.source), target: stretched(send.target) }
+      }),
+    }
+
+    expect simulated_trips(huge).map(trip => (trip.path(), trip.outcome))
+      == world.play().map(trip => (trip.path().map(stretched), trip.outcome))
+  }
+}
+
+const stretch = 25_000_000  // Drawn coordinates go up to 40.
+
+fn stretched(point: Point) -> Point { at(point.x * stretch, point.y * stretch) }
+
+fn stretched_fault(fault: Fault) -> Fault {
+  Fault { ..fault, radio: stretched(fault.radio), listener: fault.listener.map(stretched) }
+}
+
+// Once a drawn map's faults are over, its packets are sent again with this aim. Returns the trips
+// with that aim from then on, each with the radios that a chain leads to from its sender.
+fn healed_trips(seed: Int, aim: Aim) -> List<(Trip, List<Point>)> {
+  var world = World { ..worlds.draw(:crowded, :basic, seed), hop_limit: 1000 }
+  last_fault_ends = (world.crashes + world.losses).filter_map(fault => fault.until).max() else 0
+  healed_at = last_fault_ends.round_up(world.interval)
+  world.sends.append(world.sends.map(send => Send { ..send, aim, at: healed_at }))
+  simulated_trips(world)
+    .filter(trip => trip.send.aim == aim and trip.send.at >= healed_at)
+    .map(trip => (trip, reachable(world.radios, trip.send.source, world.range * world.range)))
+}
+
+test "from the first beacons after the last fault, every route is found again" (seed: u32) {
+  for (trip, reached) in healed_trips(seed, :exact) {
+    expect (trip.outcome == :delivered) == reached.has(trip.send.target)
+  }
+}
+
+test "once the faults are over, connected senders all reach the same nearest radio" (seed: u32) {
+  for (trip, reached) in healed_trips(seed, :nearest) {
+    expect trip.holder() == model.nearest(reached, trip.send.target)
+    expect (trip.outcome == :delivered)
+      == (reached.size > 1 or trip.send.source == trip.send.target)
+  }
+}
+
+// No radio can see that a boundary has changed behind a packet. So one may still go astray, but
+// only if the radio where it got stuck would send it the same way again.
+test "radios that wake never cost a packet its route, if any radio could have noticed" {
+  set_time_limit(120s)
+  for seed in 0..1000 {
+    world = worlds.draw(:waking, :basic, seed)
+    for trip in simulated_trips(world).filter(trip => trip.holder() != trip.send.target) {
+      stuck_at = trip.hops.last()?.stuck_at else panic("only a walk can go astray")
+      known = in_range(world.radios, stuck_at, world.range * world.range)
+      expect trip.hops.first_where(hop => hop.stuck_at == stuck_at)?.to
+        == model.first_end(stuck_at, known, trip.send.target)
+      expect trip.outcome
+        == if trip.send.aim is :nearest { Outcome.delivered } else { :dropped(:boundary_walked) }
+    }
+  }
 }

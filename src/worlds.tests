@@ -190,62 +190,55 @@ fn Fault.words(self) -> Text {
   "{name(@radio)}{listener} from {@from}{until}"
 }
 
-pub type Kind = crowded | scattered | lakeside
+// Each kind of map is drawn by the function of its name.
+pub type Kind = crowded | scattered | lakeside | waking
 
-pub fn draw(kind: Kind, seed: Int) -> World {
+// Each variation adds to the one before, on the same map.
+pub type Variation =
+  | basic
+  | any_aim    // Packets are of every kind.
+  | power_cut  // Radios hold packets, and many know nobody for a while.
+
+pub fn draw(kind: Kind, variation: Variation, seed: Int) -> World {
   var rng = random.new(seed)
-  match kind {
+  var world = match kind {
     :crowded => crowded(edit rng)
     :scattered => scattered(edit rng)
     :lakeside => lakeside(edit rng)
-  }
-}
-
-// The same map and faults, with packets of every kind.
-pub fn draw_with_aims(kind: Kind, seed: Int) -> World {
-  var world = draw(kind, seed), rng = random.new(seed)
-  for edit send in world.sends {
-    choices: List<Aim> = [:exact, :within(rng.below(2 * world.range)), :nearest, :nearest]
-    send.aim = choices[rng.below(choices.size)]
+    :waking => waking(edit rng)
   }
 
+  if variation is :any_aim | :power_cut { world.vary_aims(seed) }
+  if variation is :power_cut { world.cut_power(seed) }
   world
 }
 
-// The same with `hold packets`, and a power cut that leaves many radios knowing nobody. A few never
-// come back.
-pub fn draw_with_waits(kind: Kind, seed: Int) -> World {
-  var world = World { ..draw_with_aims(kind, seed), holds_packets: true }, rng = random.new(seed)
-  for radio in world.radios {
+// Every kind of map, in every variation.
+pub fn assortment(seed: Int) -> List<World> {
+  Kind.all.flat_map(kind => Variation.all.map(variation => draw(kind, variation, seed)))
+}
+
+fn World.vary_aims(edit self, seed: Int) {
+  var rng = random.new(seed)
+  for edit send in @sends {
+    choices: List<Aim> = [:exact, :within(rng.below(2 * @range)), :nearest, :nearest]
+    send.aim = choices[rng.below(choices.size)]
+  }
+}
+
+// A few radios never come back.
+fn World.cut_power(edit self, seed: Int) {
+  var rng = random.new(seed)
+  @holds_packets = true
+  for radio in @radios {
     if rng.chance(0.5) {
-      world.losses.push(Fault { radio, from: 0, until: rng.between(1, 40) })
+      @losses.push(Fault { radio, from: 0, until: rng.between(1, 40) })
     }
 
     from = rng.between(15, 25)
     until: Int? = if rng.chance(0.1) { none } else { from + rng.between(1, 20) }
-    if rng.chance(0.8) { world.crashes.push(Fault { radio, from, until }) }
+    if rng.chance(0.8) { @crashes.push(Fault { radio, from, until }) }
   }
-
-  world
-}
-
-// Some radios wake together at a tick of beacons, so every table is true at every tick. Each packet
-// is for a radio that it can reach without them.
-pub fn draw_with_late_radios(seed: Int) -> World {
-  var rng = random.new(seed)
-  count = rng.between(8, 30)
-  radios = scatter(edit rng, count, limit: 9)
-  var world = World { radios, range: 5, interval: 10, hop_limit: 1000 }
-  (late, awake) = (radios[..radios.size / 4], radios[radios.size / 4..])
-  world.crashes = late.map(radio => Fault { radio, from: 0, until: 10 })
-  for source in awake {
-    for target in reachable(awake, source, 25) {
-      aim: Aim = if rng.chance(0.5) { :exact } else { :nearest }
-      world.sends.push(Send { source, target, aim, at: rng.between(4, 9) })
-    }
-  }
-
-  world
 }
 
 // Ties, straight lines and low hop limits, with tables that keep changing.
@@ -300,6 +293,24 @@ fn lakeside(edit rng: Rng) -> World {
   }
 
   world.sends = List.filled_by(10, _ => Send { source, target: spot(edit rng, 2), at: 0 })
+  world
+}
+
+// Some radios wake together at a tick of beacons, so every table is true at every tick. Each packet
+// is for a radio that it can reach without them.
+fn waking(edit rng: Rng) -> World {
+  count = rng.between(8, 30)
+  radios = scatter(edit rng, count, limit: 9)
+  var world = World { radios, range: 5, interval: 10, hop_limit: 1000 }
+  (late, awake) = (radios[..radios.size / 4], radios[radios.size / 4..])
+  world.crashes = late.map(radio => Fault { radio, from: 0, until: 10 })
+  for source in awake {
+    for target in reachable(awake, source, 25) {
+      aim: Aim = if rng.chance(0.5) { :exact } else { :nearest }
+      world.sends.push(Send { source, target, aim, at: rng.between(4, 9) })
+    }
+  }
+
   world
 }
 
