@@ -1,12 +1,7 @@
 #!/bin/sh
 # Runs crowds of radios that crash. Each script has a limit of processor time, in seconds.
 set -eux
-
-# Runs the file named script within a limit, and checks the totals.
-expect_totals() {
-  (ulimit -t "$1"; "$PROGRAM" script > out)
-  test "$(tail -n 1 out)" = "$2"
-}
+. "$(dirname "$0")/helpers.sh"
 
 # One packet tries each of 100,000 crashed neighbors.
 awk 'BEGIN {

@@ -2,12 +2,7 @@
 # Runs long scripts of awkward shapes. Each needs a second at most, unless the work grows much
 # faster than the script.
 set -eux
-
-# Runs the file named script, with 10 s of processor time, and checks the totals.
-expect_totals() {
-  (ulimit -t 10; "$PROGRAM" script > out)
-  test "$(tail -n 1 out)" = "$1"
-}
+. "$(dirname "$0")/helpers.sh"
 
 # B sleeps for half of every 20 ticks, and gets a packet each time that it wakes.
 awk 'BEGIN {
@@ -16,14 +11,14 @@ awk 'BEGIN {
     printf "send A to B at %d\ncrash B from %d until %d\n", t, t + 10, t + 20
   }
 }' > script
-expect_totals "150000 packets: 150000 delivered, 0 failed"
+expect_totals 10 "150000 packets: 150000 delivered, 0 failed"
 
 # Every radio in a row is in range of S, and crashes. S tries each in turn.
 awk 'BEGIN {
   print "range 6000\nradio S 0 0\nsend S to 5 0 at 1"
   for (x = 6000; x > 0; x--) printf "radio r%d %d 0\ncrash r%d from 1\n", x, -x, x
 }' > script
-expect_totals "1 packet: 0 delivered, 1 failed"
+expect_totals 10 "1 packet: 0 delivered, 1 failed"
 test "$(grep -c '^  no answer: ' out)" = 6000
 
 # The batteries of 100,000 radios run out one by one, while packets fail to cross a river.
@@ -35,7 +30,7 @@ awk 'BEGIN {
 
   for (t = 0; t < 100000; t += 10) printf "send A to B at %d\n", t
 }' > script
-expect_totals "10000 packets: 0 delivered, 10000 failed"
+expect_totals 10 "10000 packets: 0 delivered, 10000 failed"
 test "$(grep -c '^  on the map: no chain ' out)" = 10000
 
 # Each of 100,000 radios reboots twice, with no regular beacons after tick 0. Every row then
@@ -50,7 +45,7 @@ awk 'BEGIN {
     }
   }
 }' > script
-expect_totals "500 packets: 500 delivered, 0 failed"
+expect_totals 10 "500 packets: 500 delivered, 0 failed"
 
 # In a field of 100,000 radios that all reboot, 20,000 packets go to different places between them.
 awk 'BEGIN {
@@ -62,7 +57,7 @@ awk 'BEGIN {
     printf "send r%d_%d to %d %d within 3 at %d\n", x + 3, y, 4 * x + 2, 4 * y + 2, x + y
   }
 }' > script
-expect_totals "19920 packets: 19920 delivered, 0 failed"
+expect_totals 10 "19920 packets: 19920 delivered, 0 failed"
 
 # A moat shuts off the middle of such a field. The circles hold most of the middle, and the radios
 # at their centers crash one by one.
@@ -78,7 +73,7 @@ awk 'BEGIN {
     printf "send r160_160 to %d %d within 100 at %d\nsend r160_160 near %d %d at %d\n", x, y, t, x, y, t
   }
 }' > script
-expect_totals "9800 packets: 0 delivered, 9800 failed"
+expect_totals 10 "9800 packets: 0 delivered, 9800 failed"
 test "$(grep -c 'no chain of working radios led from r160_160' out)" = 9800
 
 # After a power cut, 100,000 radios wake one by one, and each sends a reading to the next in its
@@ -92,7 +87,7 @@ awk 'BEGIN {
     if (x > 0) printf "send r%d_%d to r%d_%d at %d\n", x, y, x - 1, y, t
   }
 }' > script
-expect_totals "99750 packets: 99750 delivered, 0 failed"
+expect_totals 10 "99750 packets: 99750 delivered, 0 failed"
 test "$(grep -c '^  waited: .* until tick 1000000000000000000$' out)" = 99750
 
 # A hears B in every other period, and soon forgets it. Meanwhile C's faults take turns to hide C.
@@ -103,5 +98,5 @@ awk 'BEGIN {
     printf "crash C from %d until %d\nlose C to A from %d until %d\n", t, t + 1, t + 10, t + 11
   }
 }' > script
-expect_totals "50000 packets: 50000 delivered, 0 failed"
+expect_totals 10 "50000 packets: 50000 delivered, 0 failed"
 test "$(grep -c '^  waited: ' out)" = 50000
